@@ -1,0 +1,15 @@
+# Notes
+
+## Open questions about the spec
+- **Does an exception beat a wildcard that lies under it?** With `*.ck`, `!www.ck` and `*.users.www.ck`, "an exception beats a wildcard" could mean that the third rule never applies, which would give every user there the same owner. The package takes the safer reading: an exception beats the wildcards above it, and a longer rule under it still wins.
+- **Are `ß` and `ς` just other cases of `ss` and `σ`?** Registries and browsers say no, so `faß.de` and `fass.de` can have different owners, and the package keeps them apart. So writing a name in capitals changes the answer where that loses a letter: `ß` to `SS`, `ς` to `Σ`, and the Turkish `ı` to `I`.
+
+## Rules that must always hold
+1. A rule for `example.com` never matches `badexample.com`. Only whole labels match.
+2. An exception beats a wildcard, and otherwise the longest suffix wins.
+3. Letter case and a trailing dot never change the answer.
+4. Two people who registered different names under a shared suffix are never taken for one owner.
+5. A host gets the outcome of the closest pattern that matches it, whatever the order of the table.
+6. If a pattern gets no warning, all the hosts that it matches have one owner.
+
+## Other rules

@@ -13,3 +13,6 @@
 6. If a pattern gets no warning, all the hosts that it matches have one owner.
 
 ## Other rules
+- A label may hold underscores, and may begin or end with a hyphen.
+- Names and labels have no length limit, since the spec gives none. A name that's accepted may be too long for DNS.
+- Whitespace around a name isn't trimmed, and two trailing dots are refused.

@@ -1,0 +1,80 @@
+// Gives each host name one spelling, so that no rule can be bypassed with another.
+import addr
+
+// A host name in its normal form: lower case, in ASCII, and with no trailing dot.
+pub type Host { pub readonly text: Text }
+  claim is_normal(@text)
+
+pub Host is Equal
+
+pub Host is Shown {
+  fn text(self) -> Text { @text }
+}
+
+pub type HostError = empty | empty_label | bad_character(Char) | ip_address
+
+pub HostError is Shown {
+  fn text(self) -> Text {
+    match self {
+      :empty => "the host name is empty"
+      :empty_label => "the host name has an empty label"
+      :bad_character(c) => "a host name can't contain U+{Int(c).hex(4).upper_ascii()}"
+      :ip_address => "an IP address, or a name that ends in a number, isn't a host name"
+    }
+  }
+}
+
+pub fn Host.parse(spelling: Str) -> Host fails HostError {
+  claim if succeeds { result.text == without_final_dot(spelling.lower_ascii()) }
+  claim succeeds == is_acceptable(without_final_dot(spelling.lower_ascii()))
+
+  var text = spelling.lower_ascii()
+  if text.ends_with(".") { text.truncate(text.size - 1) }
+  if find_problem(text) is some(problem) { fail problem }
+  Host { text }
+}
+
+fn find_problem(name: Str) -> HostError? {
+  claim (result is none) == is_acceptable(name)
+
+  if name.is_empty() { return :empty }
+  if name.bytes.find_where(byte => not is_name_byte(byte)) is some(at) {
+    return if is_ipv6(name) { :ip_address } else { :bad_character(Char(name[at])) }
+  }
+
+  if name[0] == '.' or name[name.size - 1] == '.' or name.contains("..") { return :empty_label }
+  if ends_in_number(name) { :ip_address } else { none }
+}
+
+// Underscores are in real names, such as _dmarc.example.com.
+fn is_name_byte(byte: u8) -> Bool { byte is 'a'..='z' | '0'..='9' | '-' | '_' | '.' }
+
+fn is_ipv6(name: Str) -> Bool {
+  addr.parse(name.trim_prefix("[").trim_suffix("]")) is some(:v6(_, _))
+}
+
+// Resolvers read such a name as an IPv4 address, even 127.1 or 0x7f000001. Addresses are grouped
+// from the left, so as names 10.0.0.1 and 192.168.0.1 would get the same owner.
+fn ends_in_number(name: Str) -> Bool {
+  last = name.cut_last('.').1 else name
+  if last.strip_prefix("0x") is some(digits) {
+    digits.bytes.all(byte => byte is '0'..='9' | 'a'..='f')
+  } else {
+    last.bytes.all(byte => byte.is_digit())
+  }
+}
+
+// One or more labels of lower-case letters, digits, hyphens and underscores, with dots between.
+pub spec fn is_normal(name: [u8]) -> Bool {
+  name.size > 0
+    and (every byte in name { byte is 'a'..='z' | '0'..='9' | '-' | '_' | '.' })
+    and every i in 0..name.size {
+      if name[i] == '.' { 0 < i < name.size - 1 and name[i + 1] != '.' }
+    }
+}
+
+spec fn is_acceptable(name: Str) -> Bool { is_normal(name) and not ends_in_number(name) }
+
+spec fn without_final_dot(name: Str) -> Str {
+  if name.ends_with(".") { name[..name.size - 1] } else { name }
+}

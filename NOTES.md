@@ -16,3 +16,5 @@
 - A label may hold underscores, and may begin or end with a hyphen.
 - Names and labels have no length limit, since the spec gives none. A name that's accepted may be too long for DNS.
 - Whitespace around a name isn't trimmed, and two trailing dots are refused.
+- Unicode names are folded as in browsers, but invisible characters are refused, even the joiners that some Persian and Sinhala names have. The `xn--` form of such a name is accepted.
+- An `xn--` label is taken as it's written, and isn't decoded. Names that only look alike are different hosts.

@@ -1,7 +1,9 @@
 // Gives each host name one spelling, so that no rule can be bypassed with another.
 import addr
+import ./idna
 
-// A host name in its normal form: lower case, in ASCII, and with no trailing dot.
+// A host name in its normal form: in lower case, with no trailing dot, and with each Unicode label
+// in its "xn--" form.
 pub type Host { pub readonly text: Text }
   claim is_normal(@text)
 
@@ -24,11 +26,19 @@ pub HostError is Shown {
   }
 }
 
+// Accepts a name in any letter case, with or without a trailing dot, and in Unicode or ASCII.
 pub fn Host.parse(spelling: Str) -> Host fails HostError {
-  claim if succeeds { result.text == without_final_dot(spelling.lower_ascii()) }
-  claim succeeds == is_acceptable(without_final_dot(spelling.lower_ascii()))
+  spec normal = without_final_dot(spelling.lower_ascii())
 
-  var text = spelling.lower_ascii()
+  claim if spelling.is_ascii() { succeeds == is_acceptable(normal) }
+  claim if spelling.is_ascii() and succeeds { result.text == normal }
+
+  var text = if spelling.is_ascii() {
+    spelling.lower_ascii()
+  } else {
+    idna.to_ascii(spelling) catch e { fail :bad_character(e.character) }
+  }
+
   if text.ends_with(".") { text.truncate(text.size - 1) }
   if find_problem(text) is some(problem) { fail problem }
   Host { text }

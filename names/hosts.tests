@@ -1,3 +1,5 @@
+import unicode
+
 test "letter case and a trailing dot are dropped" {
   spelling = each("www.example.com", "WWW.Example.COM", "www.example.com.", "Www.Example.Com.")
   expect Host.parse(spelling).text == "www.example.com"
@@ -28,3 +30,48 @@ test "an IP address is refused in any spelling" {
 }
 
 expect "{HostError.bad_character('/')}" == "a host name can't contain U+002F"
+
+test "a Unicode name is the same host as its ASCII form" {
+  spelling = each("bücher.de", "BÜCHER.DE.", "bu\u{308}cher.de", "bücher。de。", "XN--BCHER-KVA.de")
+  expect Host.parse(spelling).text == "xn--bcher-kva.de"
+}
+
+expect Host.parse("食狮.公司.cn").text == "xn--85x722f.xn--55qx5d.cn"
+expect Host.parse("ｅｘａｍｐｌｅ．ＣＯＭ").text == "example.com"
+
+test "ß and ς are letters of their own, as in browsers" {
+  expect Host.parse(each("faß.de", "FAẞ.DE")).text == "xn--fa-hia.de"
+  expect Host.parse("βόλος.com").text == "xn--nxasmm1c.com"
+  expect Host.parse("ΒΌΛΟΣ.com").text == "xn--nxasmq6b.com"
+}
+
+test "Unicode can't hide what's refused in ASCII" {
+  expect Host.parse("evil.com\u{ff0f}.example.com") fails :bad_character('/')
+  expect Host.parse("ü@example.com") fails :bad_character('@')
+  expect Host.parse("１０.０.０.１") fails :ip_address
+  expect Host.parse("ü。。com") fails :empty_label
+  expect Host.parse("。") fails :empty
+}
+
+test "invisible characters and hidden dots are refused" {
+  c = each('\u{ad}', '\u{200d}', '\u{202e}', '\u{a0}', '\u{fe0f}', '\u{3164}', '\u{fffd}', '⒈', '․')
+  expect Host.parse("exam{c}ple.com") fails :bad_character(c)
+}
+
+fn normal_form(spelling: Str) -> Text? {
+  (Host.parse(spelling) catch _ { return none }).text
+}
+
+test "every letter that has two cases gives the same host in both" {
+  for code in 0..0x2_0000 {
+    capital = Char.of(u32(code)) else continue
+    small = unicode.lower("{capital}")
+    if small != "{capital}" {
+      expect normal_form("a{capital}.com.") == normal_form("a{small}.com")
+    }
+  }
+}
+
+test "a normal form is its own normal form" (spelling: Text) {
+  if normal_form(spelling) is some(text) { expect normal_form(text) == text }
+}

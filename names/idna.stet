@@ -1,0 +1,49 @@
+// Converts a Unicode host name to the ASCII form that DNS uses, with the mapping that browsers
+// apply (UTS 46, nontransitional).
+import unicode
+import ./punycode
+
+pub data BadCharacter { character: Char }
+
+// Folds case and width, and encodes each label that still isn't ASCII. It's up to the caller to
+// check the ASCII characters, which all appear in the result.
+pub fn to_ascii(name: Str) -> Text fails BadCharacter {
+  var folded = ""
+  for character in name.chars {
+    folded.add(fold(character) else fail BadCharacter { character })
+  }
+
+  composed = unicode.nfc(folded)
+  composed.split('.').map(encode_label).join(".")
+}
+
+fn encode_label(label: Str) -> Text {
+  if label.is_ascii() { label } else { "xn--{punycode.encode(label)}" }
+}
+
+// Returns what a character stands for in a name, or none if it has no place in one.
+fn fold(character: Char) -> Text? {
+  match character {
+    '.' | '。' | '．' | '｡' => "."
+
+    // Folding would turn these into ss and σ, which spell names that others may own.
+    'ß' | 'ẞ' => "ß"
+    'ς' => "ς"
+    else => {
+      folded = unicode.nfkc(unicode.fold_full(unicode.nfkc("{character}")))
+
+      // A character such as ⒈ would add a label that the reader doesn't see.
+      if folded.chars.all(c => c != '.' and is_visible(c)) { folded } else { none }
+    }
+  }
+}
+
+// Programs disagree on whether to drop an invisible character or to encode it, so a name that has
+// one could be matched as one host and then reached as another.
+fn is_visible(c: Char) -> Bool {
+  match unicode.category(c) {
+    :control | :format | :private_use | :unassigned => false
+    :space_separator | :line_separator | :paragraph_separator => false
+    else => not unicode.is_default_ignorable(c) and c is not '\u{fffc}' | '\u{fffd}'
+  }
+}

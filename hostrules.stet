@@ -3,6 +3,9 @@
 pub module
 
 import ./names/hosts
+import ./rules/rules
 
 pub type Host = hosts.Host
 pub type HostError = hosts.HostError
+pub type Rule = rules.Rule
+pub type RuleKind = rules.Kind

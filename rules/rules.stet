@@ -1,0 +1,86 @@
+// The notation that suffix lists and pattern tables share.
+import ../names/hosts { Host, HostError, is_normal }
+
+// Written as example.com, *.example.com and !example.com.
+pub type Kind = exact | wildcard | exception
+
+// `domain` is the name after any "*." or "!", in its normal form. A lone "*" is the wildcard of the
+// root, whose name is empty.
+pub type Rule { pub readonly kind: Kind, pub readonly domain: Text }
+  claim is_normal(@domain) or (@kind == :wildcard and @domain == "")
+
+pub Rule is Equal
+
+pub Rule is Shown {
+  fn text(self) -> Text {
+    match @kind {
+      :exact => @domain
+      :wildcard => if @domain == "" { "*" } else { "*.{@domain}" }
+      :exception => "!{@domain}"
+    }
+  }
+}
+
+pub fn Rule.parse(spelling: Str) -> Rule fails HostError {
+  if spelling is "*" | "*." { return Rule { kind: :wildcard, domain: "" } }
+
+  (kind, name) = if spelling.strip_prefix("*.") is some(rest) {
+    (Kind.wildcard, rest)
+  } else if spelling.strip_prefix("!") is some(rest) {
+    (Kind.exception, rest)
+  } else {
+    (Kind.exact, spelling)
+  }
+
+  Rule { kind, domain: Host.parse(name).text }
+}
+
+// A value for each of some rules, which can be looked up by a slice of a host's name.
+pub type RuleMap<V: Owned> {
+  exact: Map<Text, V>,
+  wildcards: Map<Text, V>,
+  exceptions: Map<Text, V>,
+  longest_domain: Size,
+}
+  claim every domain, _ in @exact { domain.size <= @longest_domain }
+  claim every domain, _ in @wildcards { domain.size <= @longest_domain }
+  claim every domain, _ in @exceptions { domain.size <= @longest_domain }
+
+pub fn RuleMap.new() -> RuleMap<V> {
+  claim every kind: Kind {
+    every domain: Text { not result.has(kind, domain) }
+  }
+
+  RuleMap { exact: Map(), wildcards: Map(), exceptions: Map(), longest_domain: 0 }
+}
+
+pub fn RuleMap.get(self, kind: Kind, domain: Str) -> read V? {
+  from self
+
+  // Without this, hashing each suffix of a very long name would take quadratic time.
+  if domain.size > @longest_domain { return none }
+  match kind {
+    :exact => @exact.get(domain)
+    :wildcard => @wildcards.get(domain)
+    :exception => @exceptions.get(domain)
+  }
+}
+
+pub fn RuleMap.has(self, kind: Kind, domain: Str) -> Bool { @get(kind, domain) is not none }
+
+pub fn RuleMap.put(edit self, rule: Rule, take value: V) {
+  claim identical(@get(rule.kind, rule.domain), some(old value))
+  claim every kind: Kind {
+    every domain: Text {
+      (kind == rule.kind and domain == rule.domain)
+        or identical(@get(kind, domain), (old self).get(kind, domain))
+    }
+  }
+
+  @longest_domain = max(@longest_domain, rule.domain.size)
+  match rule.kind {
+    :exact => @exact[rule.domain] = value
+    :wildcard => @wildcards[rule.domain] = value
+    :exception => @exceptions[rule.domain] = value
+  }
+}

@@ -4,8 +4,12 @@ pub module
 
 import ./names/hosts
 import ./rules/rules
+import ./rules/suffixes
 
 pub type Host = hosts.Host
 pub type HostError = hosts.HostError
 pub type Rule = rules.Rule
 pub type RuleKind = rules.Kind
+pub type SuffixList = suffixes.SuffixList
+pub type ListError = suffixes.ListError
+pub type LineProblem = suffixes.LineProblem

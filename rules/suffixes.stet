@@ -1,0 +1,98 @@
+// Finds where a shared suffix ends and one owner's name begins.
+import ../names/domains { is_within, parent, parent_skips_nothing }
+import ../names/hosts { Host, HostError }
+import ./rules { Rule, RuleMap }
+
+// The suffixes under which unrelated owners register names.
+pub type SuffixList { rules: RuleMap<()> }
+  claim every domain: Text {
+    if @rules.has(:exception, domain) { parent(domain) != "" }
+  }
+
+pub data ListError { line_number: Int, line: Text, problem: LineProblem }
+pub type LineProblem = bad_name(HostError) | extra_words | top_level_exception
+
+pub ListError is Shown {
+  fn text(self) -> Text {
+    reason = match @problem {
+      :bad_name(error) => "{error}"
+      :extra_words => "a line can have only one rule"
+      :top_level_exception => "an exception needs at least two labels"
+    }
+
+    "line {@line_number} of the suffix list: {reason}"
+  }
+}
+
+// Reads the format of the Public Suffix List, which has one rule on each line, and comments that
+// begin with //. One bad line fails the whole list, since a rule that was skipped would make many
+// owners look like one.
+pub fn SuffixList.parse(text: Str) -> SuffixList fails ListError {
+  var list = SuffixList { rules: RuleMap.new() }
+  for index, line in text.lines() {
+    list.add_line(line) catch problem { fail ListError { line_number: index + 1, line, problem } }
+  }
+
+  list
+}
+
+fn SuffixList.add_line(edit self, line: Str) fails LineProblem {
+  words = line.words().list()
+  match words[..words.find_where(word => word.starts_with("//")) else words.size] {
+    [] => {}
+    [word] => @add(Rule.parse(word) catch e { fail :bad_name(e) })
+    else => fail :extra_words
+  }
+}
+
+fn SuffixList.add(edit self, rule: Rule) fails LineProblem {
+  if rule.kind == :exception and parent(rule.domain) == "" { fail :top_level_exception }
+  @rules.put(rule, ())
+}
+
+// Returns the shared part of a name, such as co.uk in www.example.co.uk. If no rule matches, that's
+// the last label.
+pub fn SuffixList.suffix(self, host: Host) -> Str {
+  from host
+
+  // It's a suffix that the list gives, in whole labels.
+  claim result != "" and is_within(host.text, result)
+  claim @is_shared(result) or any excepted: Text {
+    @is_excepted(excepted) and is_within(host.text, excepted) and parent(excepted) == result
+  }
+
+  // The list gives none that's longer.
+  claim every domain: Text {
+    if is_within(host.text, domain) {
+      (if @is_shared(domain) { domain.size <= result.size })
+        and (if @is_excepted(domain) { parent(domain).size <= result.size })
+    }
+  }
+
+  var rest: Str = host.text
+  loop {
+    decreases rest.size
+    invariant rest != "" and is_within(host.text, rest)
+    invariant every domain: Text {
+      if is_within(host.text, domain) and domain.size > rest.size {
+        not @is_shared(domain) and not @is_excepted(domain)
+      }
+    }
+
+    proof parent_skips_nothing(host.text, rest)
+    above = parent(rest)
+    if @rules.has(:exact, rest) { return rest }
+    if @rules.has(:exception, rest) { return above }
+    if above == "" or @rules.has(:wildcard, above) { return rest }
+    rest = above
+  }
+}
+
+// Whether a rule makes this very name a suffix. A top-level name needs no rule.
+pub spec fn SuffixList.is_shared(self, domain: Str) -> Bool {
+  has_wildcard = parent(domain) == "" or @rules.has(:wildcard, parent(domain))
+  @rules.has(:exact, domain) or (has_wildcard and not @is_excepted(domain))
+}
+
+// Whether an exception says that this name has an owner, which makes its parent the suffix.
+pub spec fn SuffixList.is_excepted(self, domain: Str) -> Bool { @rules.has(:exception, domain) }

@@ -1,0 +1,61 @@
+fn suffix_of(list: Str, name: Str) -> Text {
+  host = Host.parse(name)
+  SuffixList.parse(list).suffix(host)
+}
+
+test "the longest suffix wins, whatever the order of the list" {
+  list = each("uk\nco.uk\nblogs.co.uk", "blogs.co.uk\nco.uk\nuk")
+  expect suffix_of(list, "www.example.co.uk") == "co.uk"
+  expect suffix_of(list, "ann.blogs.co.uk") == "blogs.co.uk"
+  expect suffix_of(list, "co.uk") == "co.uk"
+}
+
+test "only whole labels match" {
+  expect suffix_of("co.uk", "tesco.uk") == "uk"
+  expect suffix_of("*.ck\n!www.ck", "awww.ck") == "awww.ck"
+}
+
+expect suffix_of(each("", "com", "*"), "a.b.unlisted") == "unlisted"
+
+test "a wildcard stands for exactly one label" {
+  expect suffix_of("*.kobe.jp", "a.b.c.kobe.jp") == "c.kobe.jp"
+  expect suffix_of("*.kobe.jp", "kobe.jp") == "jp"
+}
+
+test "an exception beats a wildcard" {
+  list = each("*.ck\n!www.ck", "!www.ck\n*.ck")
+  expect suffix_of(list, each("www.ck", "a.www.ck", "a.b.www.ck")) == "ck"
+}
+
+test "a longer rule still applies under an exception" {
+  list = "*.ck\n!www.ck\nshop.www.ck\n*.users.www.ck"
+  expect suffix_of(list, "a.shop.www.ck") == "shop.www.ck"
+  expect suffix_of(list, "a.ann.users.www.ck") == "ann.users.www.ck"
+}
+
+expect suffix_of("*.ck\n!www.ck\nwww.ck", "a.www.ck") == "www.ck"
+expect suffix_of("!city.kobe.jp", "a.city.kobe.jp") == "kobe.jp"
+
+test "comments, blank lines, repeats and other spellings are accepted" {
+  list = "\u{feff}// A list\r\n\r\n  CO.UK.  // Britain\r\nco.uk\n公司.cn"
+  expect suffix_of(list, "example.co.uk") == "co.uk"
+  expect suffix_of(list, "example.xn--55qx5d.cn") == "xn--55qx5d.cn"
+}
+
+test "a bad line fails the list, and is named" {
+  (line, problem) = each(
+    ("a..uk", LineProblem.bad_name(:empty_label)),
+    ("a.*.uk", LineProblem.bad_name(:bad_character('*'))),
+    ("co.uk//x", LineProblem.bad_name(:bad_character('/'))),
+    ("co.uk org.uk", LineProblem.extra_words),
+    ("!uk", LineProblem.top_level_exception),
+  )
+
+  _ = SuffixList.parse("com\n\n{line}\nnet") catch e {
+    expect e == ListError { line_number: 3, line, problem }
+    expect "{e}".starts_with("line 3 of the suffix list: ")
+    return
+  }
+
+  expect false
+}

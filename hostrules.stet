@@ -13,3 +13,4 @@ pub type RuleKind = rules.Kind
 pub type SuffixList = suffixes.SuffixList
 pub type ListError = suffixes.ListError
 pub type LineProblem = suffixes.LineProblem
+pub type Split = suffixes.Split

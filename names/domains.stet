@@ -7,6 +7,19 @@ pub fn parent(name: Str) -> Str {
   name.cut('.').1 else ""
 }
 
+// Returns `domain` and the one label of `name` that comes before it, if there is one.
+pub fn child_toward(name: Str, domain: Str) -> Str? {
+  from name
+  proved require domain != "" and is_within(name, domain)
+
+  claim (result is none) == (name == domain)
+  claim if result is some(child) { is_within(name, child) and parent(child) == domain }
+
+  if name.size == domain.size { return none }
+  dot = name[..name.size - domain.size - 1].find_last('.') else return name
+  name[dot + 1..]
+}
+
 // Whether `name` is `domain` itself, or `domain` with whole labels in front.
 pub spec fn is_within(name: [u8], domain: [u8]) -> Bool {
   start = name.size - domain.size

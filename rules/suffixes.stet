@@ -1,5 +1,5 @@
 // Finds where a shared suffix ends and one owner's name begins.
-import ../names/domains { is_within, parent, parent_skips_nothing }
+import ../names/domains { child_toward, is_within, parent, parent_skips_nothing }
 import ../names/hosts { Host, HostError }
 import ./rules { Rule, RuleMap }
 
@@ -8,6 +8,10 @@ pub type SuffixList { rules: RuleMap<()> }
   claim every domain: Text {
     if @rules.has(:exception, domain) { parent(domain) != "" }
   }
+
+// The parts of www.example.co.uk are "www", "example.co.uk" and "co.uk". A name that is itself a
+// shared suffix has only the last.
+pub data Split { subdomain: Str?, registrable: Str?, suffix: Str }
 
 pub data ListError { line_number: Int, line: Text, problem: LineProblem }
 pub type LineProblem = bad_name(HostError) | extra_words | top_level_exception
@@ -86,6 +90,43 @@ pub fn SuffixList.suffix(self, host: Host) -> Str {
     if above == "" or @rules.has(:wildcard, above) { return rest }
     rest = above
   }
+}
+
+// Returns the name that an owner registered, which is the suffix and one more label. Returns none
+// if the host is itself a shared suffix.
+pub fn SuffixList.registrable(self, host: Host) -> Str? {
+  from host
+
+  claim (result is none) == (@suffix(host) == host.text)
+  claim if result is some(name) { is_within(host.text, name) and parent(name) == @suffix(host) }
+
+  child_toward(host.text, @suffix(host))
+}
+
+pub fn SuffixList.split(self, host: Host) -> Split {
+  from host
+
+  claim result.suffix == @suffix(host) and result.registrable == @registrable(host)
+  claim match (result.subdomain, result.registrable) {
+    (some(subdomain), some(registrable)) => host.text == subdomain + "." + registrable
+    (none, some(registrable)) => host.text == registrable
+    (subdomain, none) => subdomain is none
+  }
+
+  suffix = @suffix(host)
+  registrable = child_toward(host.text, suffix)
+    else return Split { subdomain: none, registrable: none, suffix }
+
+  start = host.text.size - registrable.size
+  Split { subdomain: if start > 0 { host.text[..start - 1] } else { none }, registrable, suffix }
+}
+
+// Whether two hosts have the same registrable name. A shared suffix has no owner, so it doesn't
+// share one even with itself.
+pub fn SuffixList.same_owner(self, a: Host, b: Host) -> Bool {
+  claim result == (@registrable(a) is not none and @registrable(a) == @registrable(b))
+
+  @registrable(a) is some(name) and @registrable(b) == name
 }
 
 // Whether a rule makes this very name a suffix. A top-level name needs no rule.

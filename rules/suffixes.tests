@@ -59,3 +59,34 @@ test "a bad line fails the list, and is named" {
 
   expect false
 }
+
+test "a name is split into its parts" {
+  list = SuffixList.parse("co.uk")
+  deep = Host.parse("a.b.example.co.uk")
+  bare = Host.parse("example.co.uk")
+  shared = Host.parse("co.uk")
+  expect list.split(deep)
+    == Split { subdomain: "a.b", registrable: "example.co.uk", suffix: "co.uk" }
+  expect list.split(bare)
+    == Split { subdomain: none, registrable: "example.co.uk", suffix: "co.uk" }
+  expect list.split(shared) == Split { subdomain: none, registrable: none, suffix: "co.uk" }
+}
+
+test "two names share an owner only inside one registered name" {
+  list = SuffixList.parse("co.uk\n*.ck\n!www.ck\ns3.cloud.com")
+  (a, b, expected) = each(
+    ("www.example.co.uk", "EXAMPLE.co.uk.", true),
+    ("a.www.ck", "b.www.ck", true),
+    ("www.cloud.com", "cloud.com", true),
+    ("example.co.uk", "badexample.co.uk", false),
+    ("a.shop.ck", "b.shop.ck", false),
+    ("ann.s3.cloud.com", "bob.s3.cloud.com", false),
+    ("ann.s3.cloud.com", "cloud.com", false),
+    ("example.co.uk", "co.uk", false),
+    ("co.uk", "co.uk", false),
+    ("localhost", "localhost", false),
+  )
+
+  expect list.same_owner(Host.parse(a), Host.parse(b)) == expected
+  expect list.same_owner(Host.parse(b), Host.parse(a)) == expected
+}

@@ -1,0 +1,83 @@
+// Compares the package, as a user sees it, with a slow model that tries every rule on a list of
+// labels. The model calls nothing of the package's.
+import hostrules { Host, ListError, SuffixList }
+
+// With so few labels, rules often overlap. One ends with another, to catch a plain suffix test.
+type Label = a | b | ab
+
+// Its labels go from right to left.
+type Name = List<Label> where 1 <= it.size <= 4
+type Base = List<Label> where it.size <= 3
+type ModelRule = exact(Name) | wildcard(Base) | exception(Name)
+type Style { is_upper: Bool, has_dot: Bool }
+
+fn name_text(labels: [Label]) -> Text { labels.reversed().map(label => label.name).join(".") }
+
+fn rule_text(rule: ModelRule) -> Text {
+  match rule {
+    :exact(name) => name_text(name)
+    :wildcard(base) => if base.is_empty() { "*" } else { "*.{name_text(base)}" }
+    :exception(name) => "!{name_text(name)}"
+  }
+}
+
+fn styled(text: Str, style: Style) -> Text {
+  (if style.is_upper { text.upper_ascii() } else { text }) + if style.has_dot { "." } else { "" }
+}
+
+fn is_under(name: [Label], domain: [Label]) -> Bool { name.first_items(domain.size) == domain }
+
+// Every name of up to `depth` labels.
+fn all_names(depth: Int) -> List<List<Label>> {
+  var names = Label.all.map(label => List.filled(1, label)), at = 0
+  while names[at].size < depth {
+    for label in Label.all { names.push(names[at] + [label]) }
+    at += 1
+  }
+
+  names
+}
+
+// How many of a name's labels are its shared suffix.
+fn suffix_size(rules: [ModelRule], name: [Label]) -> Int {
+  exceptions = rules.filter_map(rule => {
+    if rule is :exception(domain) and is_under(name, domain) { domain.size } else { none }
+  })
+
+  sizes = rules.map(rule => match rule {
+    :exact(domain) if is_under(name, domain) => domain.size
+    :exception(domain) if is_under(name, domain) => domain.size - 1
+    :wildcard(base) if is_under(name, base) and name.size > base.size => {
+      if exceptions.any(size => size > base.size) { 1 } else { base.size + 1 }
+    }
+    else => 1
+  })
+
+  sizes.max() else 1
+}
+
+fn owner(rules: [ModelRule], name: [Label]) -> Text? {
+  size = suffix_size(rules, name)
+  if size < name.size { name_text(name[..size + 1]) } else { none }
+}
+
+fn is_top_level_exception(rule: ModelRule) -> Bool { rule is :exception([_]) }
+
+fn suffix_list(rules: [ModelRule], style: Style) -> SuffixList {
+  SuffixList.parse(rules.map(rule => styled(rule_text(rule), style)).join("\n"))
+}
+
+test "every name is split as the model splits it" (drawn: List<ModelRule>, styles: (Style, Style)) {
+  if drawn.any(is_top_level_exception) {
+    expect suffix_list(drawn, styles.0) fails ListError { problem: :top_level_exception, .. }
+  }
+
+  rules = drawn.filter(rule => not is_top_level_exception(rule))
+  list = suffix_list(rules, styles.0)
+  for name in all_names(5) {
+    host = Host.parse(styled(name_text(name), styles.1))
+    split = list.split(host)
+    expect split.suffix == name_text(name[..suffix_size(rules, name)])
+    expect split.registrable == owner(rules, name)
+  }
+}

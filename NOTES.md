@@ -1,7 +1,7 @@
 # Notes
 
 ## Open questions about the spec
-- **Does an exception beat a wildcard that lies under it?** With `*.ck`, `!www.ck` and `*.users.www.ck`, "an exception beats a wildcard" could mean that the third rule never applies, which would give every user there the same owner. The package takes the safer reading: an exception beats the wildcards above it, and a longer rule under it still wins.
+- **Does an exception beat a wildcard that lies under it?** With `*.ck`, `!www.ck` and `*.users.www.ck`, "an exception beats a wildcard" could mean that the third rule never applies, which would give every user there the same owner. The package takes the safer reading, in suffix lists and in pattern tables: an exception beats the wildcards above it, and a longer rule under it still wins.
 - **Are `ß` and `ς` just other cases of `ss` and `σ`?** Registries and browsers say no, so `faß.de` and `fass.de` can have different owners, and the package keeps them apart. So writing a name in capitals changes the answer where that loses a letter: `ß` to `SS`, `ς` to `Σ`, and the Turkish `ı` to `I`.
 
 ## Rules that must always hold

@@ -3,6 +3,7 @@
 pub module
 
 import ./names/hosts
+import ./rules/patterns
 import ./rules/rules
 import ./rules/suffixes
 
@@ -14,3 +15,7 @@ pub type SuffixList = suffixes.SuffixList
 pub type ListError = suffixes.ListError
 pub type LineProblem = suffixes.LineProblem
 pub type Split = suffixes.Split
+pub type PatternTable<Outcome: Owned> = patterns.PatternTable<Outcome>
+pub type Entry<Outcome: Owned> = patterns.Entry<Outcome>
+pub type PatternError = patterns.PatternError
+pub type PatternProblem = patterns.PatternProblem

@@ -1,6 +1,6 @@
 // Compares the package, as a user sees it, with a slow model that tries every rule on a list of
 // labels. The model calls nothing of the package's.
-import hostrules { Host, ListError, SuffixList }
+import hostrules { Host, ListError, PatternError, PatternTable, SuffixList }
 
 // With so few labels, rules often overlap. One ends with another, to catch a plain suffix test.
 type Label = a | b | ab
@@ -79,5 +79,42 @@ test "every name is split as the model splits it" (drawn: List<ModelRule>, style
     split = list.split(host)
     expect split.suffix == name_text(name[..suffix_size(rules, name)])
     expect split.registrable == owner(rules, name)
+  }
+}
+
+// How closely a pattern matches: first by the labels that it pins down, counting a star as one, and
+// then by its kind.
+fn closeness(rule: ModelRule, name: [Label]) -> (Int, Int)? {
+  match rule {
+    :exact(domain) if name == domain => (domain.size, 2)
+    :exception(domain) if is_under(name, domain) => (domain.size, 1)
+    :wildcard(base) if is_under(name, base) and name.size > base.size => (base.size + 1, 0)
+    else => none
+  }
+}
+
+fn pattern_table(rules: [ModelRule], style: Style) -> PatternTable<ModelRule> {
+  var patterns = PatternTable<ModelRule>.new()
+  for i, rule in rules {
+    spelling = styled(rule_text(rule), style)
+    if rules[..i].has(rule) {
+      expect patterns.add(spelling, rule) fails PatternError { problem: :duplicate, .. }
+    } else {
+      patterns.add(spelling, rule)
+    }
+  }
+
+  patterns
+}
+
+test "every name gets the model's closest pattern" (
+  rules: List<ModelRule>,
+  styles: (Style, Style),
+) {
+  patterns = pattern_table(rules, styles.0)
+  for name in all_names(5) {
+    matching = rules.filter_map(rule => closeness(rule, name).map(score => (score, rule)))
+    host = Host.parse(styled(name_text(name), styles.1))
+    expect patterns.closest(host)?.outcome == matching.max_by(pair => pair.0).map(pair => pair.1)
   }
 }

@@ -1,0 +1,120 @@
+// Picks the closest of some host patterns.
+import ../names/domains { is_within, parent, parent_skips_nothing }
+import ../names/hosts { Host, HostError }
+import ./rules { Kind, Rule, RuleMap }
+
+pub data Entry<Outcome: Owned> { pattern: Rule, outcome: Outcome }
+
+// Host patterns, each with an outcome of the user's own type.
+//
+//     example.com     matches just that name
+//     *.example.com   matches every name under it, at any depth
+//     !example.com    matches that name and every name under it
+//     *               matches every name
+pub type PatternTable<Outcome: Owned> {
+  pub readonly entries: List<Entry<Outcome>>,
+  positions: RuleMap<Size>,
+}
+  claim every i, entry in @entries {
+    @positions.get(entry.pattern.kind, entry.pattern.domain) == i
+  }
+  claim every kind: Kind {
+    every domain: Text {
+      if @positions.get(kind, domain) is some(i) {
+        i < @entries.size
+          and @entries[i].pattern.kind == kind
+          and @entries[i].pattern.domain == domain
+      }
+    }
+  }
+
+pub data PatternError { pattern: Text, problem: PatternProblem }
+pub type PatternProblem = bad_name(HostError) | duplicate
+
+pub PatternError is Shown {
+  fn text(self) -> Text {
+    match @problem {
+      :bad_name(error) => "bad pattern {@pattern}: {error}"
+      :duplicate => "the table already has the pattern {@pattern}"
+    }
+  }
+}
+
+pub fn PatternTable.new() -> PatternTable<Outcome> {
+  claim result.entries.is_empty()
+
+  PatternTable { entries: [], positions: RuleMap.new() }
+}
+
+// Refuses a pattern that the table has in any spelling, since the order of the two would then
+// decide the outcome.
+pub fn PatternTable.add(edit self, pattern: Str, take outcome: Outcome) fails PatternError {
+  claim if fails { identical(self, old self) }
+  claim if Rule.parse(pattern) returns rule {
+    fails == (old @entries).any(entry => entry.pattern == rule)
+  }
+
+  claim if succeeds {
+    identical(
+      @entries,
+      old @entries + [Entry { pattern: Rule.parse(pattern), outcome: old outcome }],
+    )
+  }
+
+  rule = Rule.parse(pattern) catch e { fail PatternError { pattern, problem: :bad_name(e) } }
+  if @positions.has(rule.kind, rule.domain) { fail PatternError { pattern, problem: :duplicate } }
+  @positions.put(rule, @entries.size)
+  @entries.push(Entry { pattern: rule, outcome })
+}
+
+// Returns the entry whose pattern matches a host most closely, or none if no pattern matches.
+pub fn PatternTable.closest(self, host: Host) -> read Entry<Outcome>? {
+  from self
+
+  claim (result is none) == every entry in @entries { not matches(entry.pattern, host) }
+  claim if result is some(chosen) {
+    matches(chosen.pattern, host)
+      and (any entry in @entries { identical(entry, chosen) })
+      and every entry in @entries {
+        if matches(entry.pattern, host) {
+          identical(entry, chosen) or is_closer(chosen.pattern, entry.pattern)
+        }
+      }
+  }
+
+  if @positions.get(:exact, host.text) is some(i) { return @entries[i] }
+
+  var rest: Str = host.text
+  while rest != "" {
+    decreases rest.size
+    invariant is_within(host.text, rest)
+    invariant every entry in @entries {
+      if matches(entry.pattern, host) {
+        entry.pattern.domain.size < rest.size
+          or (entry.pattern.domain == rest and entry.pattern.kind == :exception)
+      }
+    }
+
+    proof parent_skips_nothing(host.text, rest)
+    if @positions.get(:exception, rest) is some(i) { return @entries[i] }
+    rest = parent(rest)
+    if @positions.get(:wildcard, rest) is some(i) { return @entries[i] }
+  }
+
+  none
+}
+
+pub spec fn matches(pattern: Rule, host: Host) -> Bool {
+  match pattern.kind {
+    :exact => host.text == pattern.domain
+    :wildcard => is_within(host.text, pattern.domain) and host.text != pattern.domain
+    :exception => is_within(host.text, pattern.domain)
+  }
+}
+
+// Compares two patterns that match one host. An exception's domain is longer than that of any
+// wildcard above it, and so it wins. For the same domain, it's the wider of the two.
+pub spec fn is_closer(a: Rule, b: Rule) -> Bool {
+  a.domain.size > b.domain.size
+    or (a.domain == b.domain and a.kind != :exception and b.kind == :exception)
+}

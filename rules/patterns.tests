@@ -1,0 +1,51 @@
+// Each pattern's outcome is its own spelling.
+fn table_of(patterns: Str) -> PatternTable<Text> {
+  var result = PatternTable<Text>.new()
+  for pattern in patterns.words() { result.add(pattern, pattern) }
+  result
+}
+
+fn winner(patterns: Str, name: Str) -> Text? {
+  table_of(patterns).closest(Host.parse(name))?.outcome
+}
+
+test "an exact pattern matches one name" {
+  expect winner("example.com", each("example.com", "EXAMPLE.com.")) == "example.com"
+  expect winner("example.com", each("www.example.com", "badexample.com", "com")) is none
+}
+
+test "a wildcard matches the names under it, at any depth" {
+  expect winner("*.example.com", each("a.example.com", "a.b.c.example.com")) == "*.example.com"
+  expect winner("*.example.com", each("example.com", "a.badexample.com", "a.example.com.io"))
+    is none
+}
+
+test "the closest pattern wins, whatever the order of the table" {
+  patterns = each("* *.com *.example.com www.example.com", "www.example.com *.example.com *.com *")
+  expect winner(patterns, "www.example.com") == "www.example.com"
+  expect winner(patterns, "a.www.example.com") == "*.example.com"
+  expect winner(patterns, "example.com") == "*.com"
+  expect winner(patterns, each("com", "example.org")) == "*"
+}
+
+test "an exception takes a name and those under it out of a wildcard" {
+  patterns = "*.example.com !ads.example.com"
+  expect winner(patterns, each("ads.example.com", "a.b.ads.example.com")) == "!ads.example.com"
+  expect winner(patterns, "uploads.example.com") == "*.example.com"
+}
+
+test "a narrower pattern still applies inside an exception" {
+  expect winner("!a.com a.com", "a.com") == "a.com"
+  expect winner("!a.com *.a.com", "a.com") == "!a.com"
+  expect winner("!a.com *.a.com", "b.a.com") == "*.a.com"
+}
+
+expect winner("", "example.com") is none
+expect winner("*.bücher.de", "www.xn--bcher-kva.de") == "*.bücher.de"
+
+test "a bad or repeated pattern is refused, and changes nothing" {
+  var patterns = table_of("*.example.com")
+  expect patterns.add("*.EXAMPLE.com.", "again") fails PatternError { problem: :duplicate, .. }
+  expect patterns.add("*example.com", "bad") fails PatternError { problem: :bad_name(_), .. }
+  expect patterns.entries.map(entry => entry.outcome) == ["*.example.com"]
+}

@@ -10,7 +10,7 @@
 3. Letter case and a trailing dot never change the answer.
 4. Two people who registered different names under a shared suffix are never taken for one owner.
 5. A host gets the outcome of the closest pattern that matches it, whatever the order of the table.
-6. If a pattern gets no warning, all the hosts that it matches have one owner.
+6. A pattern that gets no warning never matches the hosts of two owners.
 
 ## Other rules
 - A label may hold underscores, and may begin or end with a hyphen.

@@ -6,6 +6,7 @@ import ./names/hosts
 import ./rules/patterns
 import ./rules/rules
 import ./rules/suffixes
+import ./rules/warnings
 
 pub type Host = hosts.Host
 pub type HostError = hosts.HostError
@@ -19,3 +20,4 @@ pub type PatternTable<Outcome: Owned> = patterns.PatternTable<Outcome>
 pub type Entry<Outcome: Owned> = patterns.Entry<Outcome>
 pub type PatternError = patterns.PatternError
 pub type PatternProblem = patterns.PatternProblem
+pub type Warning = warnings.Warning

@@ -2,6 +2,8 @@
 import ../names/domains { is_within, parent, parent_skips_nothing }
 import ../names/hosts { Host, HostError }
 import ./rules { Kind, Rule, RuleMap }
+import ./suffixes { SuffixList }
+import ./warnings { Warning, find_warnings }
 
 pub data Entry<Outcome: Owned> { pattern: Rule, outcome: Outcome }
 
@@ -102,6 +104,12 @@ pub fn PatternTable.closest(self, host: Host) -> read Entry<Outcome>? {
   }
 
   none
+}
+
+// Returns a warning for each pattern that spans many owners, in the table's order. It does so even
+// if closer patterns cover all but one of them. Each call reads the whole suffix list.
+pub fn PatternTable.warnings(self, suffixes: SuffixList) -> List<Warning> {
+  find_warnings(@entries.map(entry => entry.pattern), suffixes)
 }
 
 pub spec fn matches(pattern: Rule, host: Host) -> Bool {

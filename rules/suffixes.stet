@@ -4,7 +4,16 @@ import ../names/hosts { Host, HostError }
 import ./rules { Rule, RuleMap }
 
 // The suffixes under which unrelated owners register names.
-pub type SuffixList { rules: RuleMap<()> }
+pub type SuffixList {
+  rules: RuleMap<()>,
+  // For each rule, the domain under which it says that unrelated owners have names.
+  internal readonly shared_domains: List<Text>,
+}
+  claim every domain: Text {
+    (if @rules.has(:exact, domain) or @rules.has(:wildcard, domain) { @shared_domains.has(domain) })
+      and (if @rules.has(:exception, domain) { @shared_domains.has(parent(domain)) })
+  }
+
   claim every domain: Text {
     if @rules.has(:exception, domain) { parent(domain) != "" }
   }
@@ -32,7 +41,7 @@ pub ListError is Shown {
 // begin with //. One bad line fails the whole list, since a rule that was skipped would make many
 // owners look like one.
 pub fn SuffixList.parse(text: Str) -> SuffixList fails ListError {
-  var list = SuffixList { rules: RuleMap.new() }
+  var list = SuffixList { rules: RuleMap.new(), shared_domains: [] }
   for index, line in text.lines() {
     list.add_line(line) catch problem { fail ListError { line_number: index + 1, line, problem } }
   }
@@ -52,6 +61,7 @@ fn SuffixList.add_line(edit self, line: Str) fails LineProblem {
 fn SuffixList.add(edit self, rule: Rule) fails LineProblem {
   if rule.kind == :exception and parent(rule.domain) == "" { fail :top_level_exception }
   @rules.put(rule, ())
+  @shared_domains.push(if rule.kind == :exception { parent(rule.domain) } else { rule.domain })
 }
 
 // Returns the shared part of a name, such as co.uk in www.example.co.uk. If no rule matches, that's
@@ -127,6 +137,15 @@ pub fn SuffixList.same_owner(self, a: Host, b: Host) -> Bool {
   claim result == (@registrable(a) is not none and @registrable(a) == @registrable(b))
 
   @registrable(a) is some(name) and @registrable(b) == name
+}
+
+internal fn SuffixList.is_suffix(self, domain: Str) -> Bool {
+  claim result == @is_shared(domain)
+
+  if @rules.has(:exact, domain) { return true }
+  if @rules.has(:exception, domain) { return false }
+  above = parent(domain)
+  above == "" or @rules.has(:wildcard, above)
 }
 
 // Whether a rule makes this very name a suffix. A top-level name needs no rule.

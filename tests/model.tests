@@ -118,3 +118,19 @@ test "every name gets the model's closest pattern" (
     expect patterns.closest(host)?.outcome == matching.max_by(pair => pair.0).map(pair => pair.1)
   }
 }
+
+fn spans_many_owners(pattern: ModelRule, rules: [ModelRule]) -> Bool {
+  names = all_names(5).filter(name => closeness(pattern, name) is not none)
+  owners = names.map(name => owner(rules, name))
+  owners.size > 1 and owners.any(found => found is none or found != owners[0])
+}
+
+test "a pattern gets a warning just when it spans many owners" (
+  drawn: List<ModelRule>,
+  pattern: ModelRule,
+) {
+  plain = Style { is_upper: false, has_dot: false }
+  rules = drawn.filter(rule => not is_top_level_exception(rule))
+  warnings = pattern_table([pattern], plain).warnings(suffix_list(rules, plain))
+  expect warnings.size == if spans_many_owners(pattern, rules) { 1 } else { 0 }
+}

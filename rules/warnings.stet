@@ -1,0 +1,98 @@
+// Finds the patterns that match the names of many owners.
+import ../names/domains { is_within, parent, parent_skips_nothing }
+import ./rules { Rule }
+import ./suffixes { SuffixList }
+
+// `shared_domain` is one domain inside the pattern under which unrelated owners have names. For the
+// pattern "*" it's the root, which is empty.
+pub data Warning { pattern: Rule, shared_domain: Text }
+
+pub Warning is Shown {
+  fn text(self) -> Text {
+    if @shared_domain == "" { return "{@pattern} spans every owner" }
+    "{@pattern} spans many owners, who have names under {@shared_domain}"
+  }
+}
+
+pub fn find_warnings(patterns: [Rule], list: SuffixList) -> List<Warning> {
+  claim every pattern in patterns {
+    is_narrow(pattern, list) or any warning in result { warning.pattern == pattern }
+  }
+
+  claim every warning in result {
+    patterns.has(warning.pattern) and not is_narrow(warning.pattern, list)
+  }
+
+  shared_inside = index_by_ancestor(list.shared_domains)
+  var warnings = List<Warning>()
+  for pattern in patterns {
+    if pattern.kind == :exact { continue }
+    if pattern.domain == "" or list.is_suffix(pattern.domain) {
+      warnings.push(Warning { pattern, shared_domain: pattern.domain })
+    } else if shared_inside.get(pattern.domain) is some(shared_domain) {
+      warnings.push(Warning { pattern, shared_domain })
+    }
+  }
+
+  warnings
+}
+
+// Maps each domain that has any of these names within it to one of them.
+fn index_by_ancestor(names: [Text]) -> Map<Str, Str> {
+  claim every domain, name in result {
+    domain != "" and names.has(name) and is_within(name, domain)
+  }
+
+  claim every name in names {
+    every domain: Text {
+      if domain != "" and is_within(name, domain) { result.has(domain) }
+    }
+  }
+
+  var index = Map<Str, Str>()
+  for at, name in names {
+    invariant every domain, found in index {
+      domain != "" and names.has(found) and is_within(found, domain)
+    }
+
+    invariant every done in names[..at] {
+      every domain: Text {
+        if domain != "" and is_within(done, domain) { index.has(domain) }
+      }
+    }
+
+    var rest: Str = name
+    while rest != "" {
+      decreases rest.size
+      invariant is_within(name, rest)
+      invariant every domain, found in index {
+        domain != "" and names.has(found) and is_within(found, domain)
+      }
+
+      invariant every done in names[..at] {
+        every domain: Text {
+          if domain != "" and is_within(done, domain) { index.has(domain) }
+        }
+      }
+
+      invariant every domain: Text {
+        if is_within(name, domain) and domain.size > rest.size { index.has(domain) }
+      }
+
+      proof parent_skips_nothing(name, rest)
+      if not index.has(rest) { index[rest] = name }
+      rest = parent(rest)
+    }
+  }
+
+  index
+}
+
+// A pattern needs no warning if it matches one name, or if its domain isn't shared and has nothing
+// shared inside it.
+pub spec fn is_narrow(pattern: Rule, list: SuffixList) -> Bool {
+  pattern.kind == :exact
+    or (pattern.domain != ""
+      and not list.is_shared(pattern.domain)
+      and every shared in list.shared_domains { not is_within(shared, pattern.domain) })
+}

@@ -37,3 +37,14 @@ pub proof fn no_warning_means_one_owner(
 pub fn closest_outcome(patterns: PatternTable<Int>, host: Host) -> Int? {
   patterns.closest(host)?.outcome
 }
+
+// Two spellings that differ only in letter case and a trailing dot are one host, or are both
+// refused. Every answer is worked out from the Host, so none can depend on the spelling.
+pub proof fn spelling_is_ignored(plain: Str, other: Str) {
+  require plain.is_ascii() and other.is_ascii() and not plain.ends_with(".")
+  require other.lower_ascii() == plain.lower_ascii()
+    or other.lower_ascii() == plain.lower_ascii() + "."
+
+  claim if Host.parse(plain) returns host { Host.parse(other) == host }
+  claim if Host.parse(other) returns host { Host.parse(plain) == host }
+}

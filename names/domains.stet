@@ -1,5 +1,7 @@
 // How names in normal form nest. The empty name is the root, which is above all others.
 
+must only panic explicitly
+
 // Returns the name without its first label.
 pub fn parent(name: Str) -> Str {
   claim is_parent(result, name)

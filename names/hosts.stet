@@ -1,4 +1,7 @@
 // Gives each host name one spelling, so that no rule can be bypassed with another.
+
+must only panic explicitly
+
 import addr
 import ./idna
 

@@ -1,5 +1,8 @@
 // Converts a Unicode host name to the ASCII form that DNS uses, with the mapping that browsers
 // apply (UTS 46, nontransitional).
+
+must only panic explicitly
+
 import unicode
 import ./punycode
 

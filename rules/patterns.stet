@@ -1,4 +1,7 @@
 // Picks the closest of some host patterns.
+
+must only panic explicitly
+
 import ../names/domains { is_within, parent, parent_skips_nothing }
 import ../names/hosts { Host, HostError }
 import ./rules { Kind, Rule, RuleMap }

@@ -1,4 +1,7 @@
 // The notation that suffix lists and pattern tables share.
+
+must only panic explicitly
+
 import ../names/hosts { Host, HostError, is_normal }
 
 // Written as example.com, *.example.com and !example.com.

@@ -1,4 +1,7 @@
 // Finds where a shared suffix ends and one owner's name begins.
+
+must only panic explicitly
+
 import ../names/domains { child_toward, is_within, parent, parent_skips_nothing }
 import ../names/hosts { Host, HostError }
 import ./rules { Rule, RuleMap }

@@ -1,4 +1,7 @@
 // Finds the patterns that match the names of many owners.
+
+must only panic explicitly
+
 import ../names/domains { is_within, parent, parent_skips_nothing }
 import ./rules { Rule }
 import ./suffixes { SuffixList }

@@ -2,6 +2,7 @@
 
 ## Open questions about the spec
 - **Does an exception beat a wildcard that lies under it?** With `*.ck`, `!www.ck` and `*.users.www.ck`, "an exception beats a wildcard" could mean that the third rule never applies, which would give every user there the same owner. The package takes the safer reading, in suffix lists and in pattern tables: an exception beats the wildcards above it, and a longer rule under it still wins.
+- **Does `*.kobe.jp` make `kobe.jp` itself a shared suffix?** The Public Suffix List's algorithm says no, and the package follows it, so `kobe.jp` is a registrable name. Some libraries, such as libpsl, say yes. A list that wants that can add the line `kobe.jp`.
 - **Are `ß` and `ς` just other cases of `ss` and `σ`?** Registries and browsers say no, so `faß.de` and `fass.de` can have different owners, and the package keeps them apart. So writing a name in capitals changes the answer where that loses a letter: `ß` to `SS`, `ς` to `Σ`, and the Turkish `ı` to `I`.
 
 ## Rules that must always hold
@@ -19,3 +20,5 @@
 - Unicode names are folded as in browsers, but invisible characters are refused, even the joiners that some Persian and Sinhala names have. The `xn--` form of such a name is accepted.
 - An `xn--` label is taken as it's written, and isn't decoded. Names that only look alike are different hosts.
 - In a suffix list, an exact rule beats an exception for the same name, since its suffix is longer. An exception with no wildcard above it still makes its parent the suffix.
+- A star can only be a rule's whole first label. A suffix list refuses a line with two rules, and an exception for a top-level name, but accepts a rule that's repeated.
+- A pattern gets its warning even if closer patterns cover all but one of its owners. An exact pattern never gets one.

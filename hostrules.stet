@@ -1,4 +1,7 @@
-// Matches host names from the right, by whole labels.
+// Matches host names from the right, by whole labels, against exact, wildcard and exception rules.
+//
+// A Host is a name in its normal form. A SuffixList finds the part of it that one owner registered,
+// and a PatternTable picks the outcome of the closest pattern. README.md has an example.
 
 pub module
 

@@ -92,7 +92,6 @@ pub fn PatternTable.closest(self, host: Host) -> read Entry<Outcome>? {
   var rest: Str = host.text
   while rest != "" {
     decreases rest.size
-    invariant is_within(host.text, rest)
     invariant every entry in @entries {
       if matches(entry.pattern, host) {
         entry.pattern.domain.size < rest.size

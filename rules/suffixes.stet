@@ -96,6 +96,7 @@ pub fn SuffixList.suffix(self, host: Host) -> Str {
       }
     }
 
+    // The next candidate is the parent, since no domain lies between the two.
     proof parent_skips_nothing(host.text, rest)
     above = parent(rest)
     if @rules.has(:exact, rest) { return rest }

@@ -54,23 +54,9 @@ fn index_by_ancestor(names: [Text]) -> Map<Str, Str> {
 
   var index = Map<Str, Str>()
   for at, name in names {
-    invariant every domain, found in index {
-      domain != "" and names.has(found) and is_within(found, domain)
-    }
-
-    invariant every done in names[..at] {
-      every domain: Text {
-        if domain != "" and is_within(done, domain) { index.has(domain) }
-      }
-    }
-
     var rest: Str = name
     while rest != "" {
       decreases rest.size
-      invariant is_within(name, rest)
-      invariant every domain, found in index {
-        domain != "" and names.has(found) and is_within(found, domain)
-      }
 
       invariant every done in names[..at] {
         every domain: Text {

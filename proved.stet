@@ -11,7 +11,8 @@ pub proof fn neighbors_are_strangers(
   inside: Host,
   outside: Host,
 ) {
-  require list.is_shared(parent(registered)) and parent(registered) != ""
+  require list.is_shared(parent(registered)) or list.is_excepted(registered)
+  require parent(registered) != ""
   require is_within(inside.text, registered) and not is_within(outside.text, registered)
 
   claim not list.same_owner(inside, outside) and not list.same_owner(outside, inside)

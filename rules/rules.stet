@@ -69,7 +69,11 @@ pub fn RuleMap.get(self, kind: Kind, domain: Str) -> read V? {
   }
 }
 
-pub fn RuleMap.has(self, kind: Kind, domain: Str) -> Bool { @get(kind, domain) is not none }
+pub fn RuleMap.has(self, kind: Kind, domain: Str) -> Bool {
+  claim result == (@get(kind, domain) is not none)
+
+  @get(kind, domain) is not none
+}
 
 pub fn RuleMap.put(edit self, rule: Rule, take value: V) {
   claim identical(@get(rule.kind, rule.domain), some(old value))

@@ -4,7 +4,7 @@ must only panic explicitly
 
 import ../names/domains { child_toward, is_within, parent, parent_skips_nothing }
 import ../names/hosts { Host, HostError }
-import ./rules { Rule, RuleMap }
+import ./rules { Kind, Rule, RuleMap }
 
 // The suffixes under which unrelated owners register names.
 pub type SuffixList {
@@ -62,6 +62,15 @@ fn SuffixList.add_line(edit self, line: Str) fails LineProblem {
 }
 
 fn SuffixList.add(edit self, rule: Rule) fails LineProblem {
+  claim fails == (rule.kind == :exception and not rule.domain.has('.'))
+  claim every kind: Kind {
+    every domain: Text {
+      @rules.has(kind, domain)
+        == ((old @rules).has(kind, domain)
+          or (succeeds and kind == rule.kind and domain == rule.domain))
+    }
+  }
+
   if rule.kind == :exception and parent(rule.domain) == "" { fail :top_level_exception }
   @rules.put(rule, ())
   @shared_domains.push(if rule.kind == :exception { parent(rule.domain) } else { rule.domain })

@@ -2,6 +2,7 @@
 import ./names/domains { is_within, parent }
 import ./names/hosts { Host }
 import ./rules/patterns { PatternTable, matches }
+import ./rules/rules { Rule, mark_size }
 import ./rules/suffixes { SuffixList }
 
 // Whoever registers a name under a shared suffix shares an owner with no host outside that name.
@@ -48,4 +49,26 @@ pub proof fn spelling_is_ignored(plain: Str, other: Str) {
 
   claim if Host.parse(plain) returns host { Host.parse(other) == host }
   claim if Host.parse(other) returns host { Host.parse(plain) == host }
+}
+
+// The same holds for a rule. A suffix list and a pattern table both keep just the Rule.
+pub proof fn rule_spelling_is_ignored(plain: Str, other: Str) {
+  require plain.is_ascii() and other.is_ascii() and not plain.ends_with(".")
+  require other.lower_ascii() == plain.lower_ascii()
+    or other.lower_ascii() == plain.lower_ascii() + "."
+
+  claim if Rule.parse(plain) returns rule { Rule.parse(other) == rule }
+  claim if Rule.parse(other) returns rule { Rule.parse(plain) == rule }
+
+  if plain == "*" {
+    prove other == "*" or other == "*."
+  } else {
+    prove other != "*" and other != "*."
+    size = mark_size(plain)
+    prove mark_size(other) == size
+    prove other[..size] == plain[..size]
+    prove plain[size..].lower_ascii() == plain.lower_ascii()[size..]
+    prove other[size..].lower_ascii() == other.lower_ascii()[size..]
+    spelling_is_ignored(plain[size..], other[size..])
+  }
 }

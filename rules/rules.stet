@@ -24,7 +24,20 @@ pub Rule is Shown {
   }
 }
 
+// Reads a rule's mark, and then its name, which is accepted and normalized just as a host's is.
 pub fn Rule.parse(spelling: Str) -> Rule fails HostError {
+  spec is_root = spelling == "*" or spelling == "*."
+  spec name = spelling[mark_size(spelling)..]
+
+  claim if is_root {
+    succeeds and result.kind == :wildcard and result.domain == ""
+  }
+
+  claim if not is_root { succeeds == (Host.parse(name) succeeds) }
+  claim if not is_root and succeeds {
+    spelling == mark(result.kind) + name and result.domain == Host.parse(name).text
+  }
+
   if spelling is "*" | "*." { return Rule { kind: :wildcard, domain: "" } }
 
   (kind, name) = if spelling.strip_prefix("*.") is some(rest) {
@@ -36,6 +49,19 @@ pub fn Rule.parse(spelling: Str) -> Rule fails HostError {
   }
 
   Rule { kind, domain: Host.parse(name).text }
+}
+
+// What's written in front of a rule's name.
+pub spec fn mark(kind: Kind) -> Str {
+  match kind {
+    :exact => ""
+    :wildcard => "*."
+    :exception => "!"
+  }
+}
+
+pub spec fn mark_size(spelling: Str) -> Int {
+  if spelling.starts_with("*.") { 2 } else if spelling.starts_with("!") { 1 } else { 0 }
 }
 
 // A value for each of some rules, which can be looked up by a slice of a host's name.

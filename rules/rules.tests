@@ -5,6 +5,14 @@ test "a rule's name is normalized like a host's" {
   expect Rule.parse(each("*", "*.")) == Rule { kind: :wildcard, domain: "" }
 }
 
+// The proof that spelling doesn't matter only covers ASCII.
+test "a Unicode rule is the same in each spelling" {
+  prefix = each("", "*.", "!")
+  name = each("bücher.de", "BÜCHER.DE", "bu\u{308}cher｡de", "XN--BCHER-KVA.de")
+  dot = each("", ".", "。", "．", "｡")
+  expect "{Rule.parse("{prefix}{name}{dot}")}" == "{prefix}xn--bcher-kva.de"
+}
+
 test "a rule is printed as it's written" {
   spelling = each("co.uk", "*.ck", "!www.ck", "*")
   expect "{Rule.parse(spelling)}" == spelling

@@ -20,5 +20,6 @@
 - Unicode names are folded as in browsers, but invisible characters are refused, even the joiners that some Persian and Sinhala names have. The `xn--` form of such a name is accepted.
 - An `xn--` label is taken as it's written, and isn't decoded. Names that only look alike are different hosts.
 - In a suffix list, an exact rule beats an exception for the same name, since its suffix is longer. An exception with no wildcard above it still makes its parent the suffix.
+- A line of a suffix list ends with LF, CR LF or a lone CR.
 - A star can only be a rule's whole first label. A suffix list refuses a line with two rules, and an exception for a top-level name, but accepts a rule that's repeated.
 - A pattern gets its warning even if closer patterns cover all but one of its owners. An exact pattern never gets one.

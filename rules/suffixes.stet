@@ -45,11 +45,22 @@ pub ListError is Shown {
 // owners look like one.
 pub fn SuffixList.parse(text: Str) -> SuffixList fails ListError {
   var list = SuffixList { rules: RuleMap.new(), shared_domains: [] }
-  for index, line in text.lines() {
+  for index, line in split_lines(text) {
     list.add_line(line) catch problem { fail ListError { line_number: index + 1, line, problem } }
   }
 
   list
+}
+
+// A lone CR ends a line too. Otherwise a list with such line endings that begins with a comment
+// would be read as one long comment, with no rules.
+fn split_lines(text: Str) -> List<Str> {
+  var lines = List<Str>()
+  for line in text.lines() {
+    for part in line.split('\r') { lines.push(part) }
+  }
+
+  lines
 }
 
 fn SuffixList.add_line(edit self, line: Str) fails LineProblem {

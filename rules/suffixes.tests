@@ -42,6 +42,13 @@ test "comments, blank lines, repeats and other spellings are accepted" {
   expect suffix_of(list, "example.xn--55qx5d.cn") == "xn--55qx5d.cn"
 }
 
+test "a comment ends with its line, whatever the line ending" {
+  end = each("\n", "\r\n", "\r")
+  list = "// A list{end}co.uk // Britain{end}github.io{end}"
+  expect suffix_of(list, "example.co.uk") == "co.uk"
+  expect suffix_of(list, "ann.github.io") == "github.io"
+}
+
 test "a bad line fails the list, and is named" {
   (line, problem) = each(
     ("a..uk", LineProblem.bad_name(:empty_label)),
@@ -51,7 +58,8 @@ test "a bad line fails the list, and is named" {
     ("!uk", LineProblem.top_level_exception),
   )
 
-  _ = SuffixList.parse("com\n\n{line}\nnet") catch e {
+  end = each("\n", "\r\n", "\r")
+  _ = SuffixList.parse("com{end}{end}{line}{end}net") catch e {
     expect e == ListError { line_number: 3, line, problem }
     expect "{e}".starts_with("line 3 of the suffix list: ")
     return

@@ -44,9 +44,59 @@ pub ListError is Shown {
 // begin with //. One bad line fails the whole list, since a rule that was skipped would make many
 // owners look like one.
 pub fn SuffixList.parse(text: Str) -> SuffixList fails ListError {
+  spec all_lines = split_lines(text)
+
+  // The list has the rule of every line, and no others.
+  claim if succeeds {
+    every line in all_lines {
+      read_line(line) returns found
+        and if found is some(rule) { result.has_rule(rule.kind, rule.domain) }
+    }
+  }
+
+  claim if succeeds {
+    every kind: Kind {
+      every domain: Text {
+        if result.has_rule(kind, domain) {
+          any line in all_lines {
+            read_line(line) returns some(rule) and rule.kind == kind and rule.domain == domain
+          }
+        }
+      }
+    }
+  }
+
+  // It only fails for a bad line, and names the first.
+  claim if fails error {
+    1 <= error.line_number <= all_lines.size
+      and error.line == all_lines[error.line_number - 1]
+      and (read_line(error.line) fails problem and problem == error.problem)
+      and every line in all_lines[..error.line_number - 1] { read_line(line) returns _ }
+  }
+
   var list = SuffixList { rules: RuleMap.new(), shared_domains: [] }
-  for index, line in split_lines(text) {
-    list.add_line(line) catch problem { fail ListError { line_number: index + 1, line, problem } }
+  lines = split_lines(text)
+  for index, line in lines {
+    invariant every done in lines[..index] {
+      read_line(done) returns found
+        and if found is some(rule) { list.has_rule(rule.kind, rule.domain) }
+    }
+
+    invariant every kind: Kind {
+      every domain: Text {
+        if list.has_rule(kind, domain) {
+          any done in lines[..index] {
+            read_line(done) returns some(rule) and rule.kind == kind and rule.domain == domain
+          }
+        }
+      }
+    }
+
+    found = read_line(line) catch problem {
+      fail ListError { line_number: index + 1, line, problem }
+    }
+
+    if found is some(rule) { list.add(rule) }
   }
 
   list
@@ -55,6 +105,8 @@ pub fn SuffixList.parse(text: Str) -> SuffixList fails ListError {
 // A lone CR ends a line too. Otherwise a list with such line endings that begins with a comment
 // would be read as one long comment, with no rules.
 fn split_lines(text: Str) -> List<Str> {
+  claim result == text.lines().flat_map(line => line.parts('\r'))
+
   var lines = List<Str>()
   for line in text.lines() {
     for part in line.split('\r') { lines.push(part) }
@@ -63,26 +115,39 @@ fn split_lines(text: Str) -> List<Str> {
   lines
 }
 
-fn SuffixList.add_line(edit self, line: Str) fails LineProblem {
+// Returns a line's rule, or none if the line is blank or just a comment.
+fn read_line(line: Str) -> Rule? fails LineProblem {
+  spec written = words_before_comment(line)
+
+  claim if written.size == 0 { succeeds and result is none }
+  claim if written.size > 1 { fails :extra_words }
+  claim if written.size == 1 {
+    succeeds == (Rule.parse(written[0]) returns rule and not is_top_level_exception(rule))
+      and if succeeds { result == Rule.parse(written[0]) }
+  }
+
   words = line.words().list()
   match words[..words.find_where(word => word.starts_with("//")) else words.size] {
-    [] => {}
-    [word] => @add(Rule.parse(word) catch e { fail :bad_name(e) })
+    [] => none
+    [word] => {
+      rule = Rule.parse(word) catch e { fail :bad_name(e) }
+      if rule.kind == :exception and parent(rule.domain) == "" { fail :top_level_exception }
+      rule
+    }
     else => fail :extra_words
   }
 }
 
-fn SuffixList.add(edit self, rule: Rule) fails LineProblem {
-  claim fails == (rule.kind == :exception and not rule.domain.has('.'))
+fn SuffixList.add(edit self, rule: Rule) {
+  proved require not is_top_level_exception(rule)
+
   claim every kind: Kind {
     every domain: Text {
-      @rules.has(kind, domain)
-        == ((old @rules).has(kind, domain)
-          or (succeeds and kind == rule.kind and domain == rule.domain))
+      @has_rule(kind, domain)
+        == ((old self).has_rule(kind, domain) or (kind == rule.kind and domain == rule.domain))
     }
   }
 
-  if rule.kind == :exception and parent(rule.domain) == "" { fail :top_level_exception }
   @rules.put(rule, ())
   @shared_domains.push(if rule.kind == :exception { parent(rule.domain) } else { rule.domain })
 }
@@ -174,9 +239,20 @@ internal fn SuffixList.is_suffix(self, domain: Str) -> Bool {
 
 // Whether a rule makes this very name a suffix. A top-level name needs no rule.
 pub spec fn SuffixList.is_shared(self, domain: Str) -> Bool {
-  has_wildcard = parent(domain) == "" or @rules.has(:wildcard, parent(domain))
-  @rules.has(:exact, domain) or (has_wildcard and not @is_excepted(domain))
+  has_wildcard = parent(domain) == "" or @has_rule(:wildcard, parent(domain))
+  @has_rule(:exact, domain) or (has_wildcard and not @is_excepted(domain))
 }
 
 // Whether an exception says that this name has an owner, which makes its parent the suffix.
-pub spec fn SuffixList.is_excepted(self, domain: Str) -> Bool { @rules.has(:exception, domain) }
+pub spec fn SuffixList.is_excepted(self, domain: Str) -> Bool { @has_rule(:exception, domain) }
+
+pub spec fn SuffixList.has_rule(self, kind: Kind, domain: Str) -> Bool { @rules.has(kind, domain) }
+
+spec fn words_before_comment(line: Str) -> List<List<u8>> {
+  words = line.word_list()
+  words[..words.find_where(word => word.starts_with("//")) else words.size]
+}
+
+spec fn is_top_level_exception(rule: Rule) -> Bool {
+  rule.kind == :exception and not rule.domain.has('.')
+}

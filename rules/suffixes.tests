@@ -49,6 +49,20 @@ test "a comment ends with its line, whatever the line ending" {
   expect suffix_of(list, "ann.github.io") == "github.io"
 }
 
+test "a long line keeps its rule" {
+  size = each(60, 100, 300, 5000)
+  long = "{"a".repeat(size)}.com"
+  expect suffix_of(each(long, "{long} // Hosting"), "ann.{long}") == long
+
+  padding = " ".repeat(size)
+  expect suffix_of(each("{padding}co.uk", "co.uk //{padding}."), "example.co.uk") == "co.uk"
+}
+
+test "a rule in a comment doesn't count" {
+  list = each("//co.uk", "// co.uk", "\t// x co.uk", "com // co.uk")
+  expect suffix_of(list, "example.co.uk") == "uk"
+}
+
 test "a bad line fails the list, and is named" {
   (line, problem) = each(
     ("a..uk", LineProblem.bad_name(:empty_label)),

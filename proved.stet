@@ -4,6 +4,7 @@ import ./names/hosts { Host }
 import ./rules/patterns { PatternTable, matches }
 import ./rules/rules { Rule, mark_size }
 import ./rules/suffixes { SuffixList }
+import ./rules/warnings { is_narrow }
 
 // Whoever registers a name under a shared suffix shares an owner with no host outside that name.
 pub proof fn neighbors_are_strangers(
@@ -33,6 +34,20 @@ pub proof fn no_warning_means_one_owner(
   claim if patterns.warnings(list).all(warning => warning.pattern != patterns.entries[at].pattern) {
     a == b or list.same_owner(a, b)
   }
+
+  pattern = patterns.entries[at].pattern
+  if is_narrow(pattern, list) and pattern.kind != :exact {
+    narrow_pattern_has_one_owner(pattern, list, a)
+    narrow_pattern_has_one_owner(pattern, list, b)
+  }
+}
+
+// No rule lies inside a narrow pattern, so each of its hosts has the owner of the pattern's domain.
+proof fn narrow_pattern_has_one_owner(pattern: Rule, list: SuffixList, host: Host) {
+  require is_narrow(pattern, list) and pattern.kind != :exact and matches(pattern, host)
+
+  claim is_within(pattern.domain, list.suffix(host)) and list.suffix(host) != pattern.domain
+  claim list.registrable(host) is some(name) and is_within(pattern.domain, name)
 }
 
 // A generic function's claims are only proved if something calls it.

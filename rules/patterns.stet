@@ -6,7 +6,7 @@ import ../names/domains { is_within, parent, parent_skips_nothing }
 import ../names/hosts { Host, HostError }
 import ./rules { Kind, Rule, RuleMap }
 import ./suffixes { SuffixList }
-import ./warnings { Warning, find_warnings }
+import ./warnings { Warning, find_warnings, is_narrow }
 
 pub data Entry<Outcome: Owned> { pattern: Rule, outcome: Outcome }
 
@@ -111,6 +111,9 @@ pub fn PatternTable.closest(self, host: Host) -> read Entry<Outcome>? {
 // Returns a warning for each pattern that spans many owners, in the table's order. It does so even
 // if closer patterns cover all but one of them. Each call reads the whole suffix list.
 pub fn PatternTable.warnings(self, suffixes: SuffixList) -> List<Warning> {
+  claim result.map(warning => warning.pattern)
+    == @entries.map(entry => entry.pattern).filter(pattern => not is_narrow(pattern, suffixes))
+
   find_warnings(@entries.map(entry => entry.pattern), suffixes)
 }
 

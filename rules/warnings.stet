@@ -18,6 +18,9 @@ pub Warning is Shown {
 }
 
 pub fn find_warnings(patterns: [Rule], list: SuffixList) -> List<Warning> {
+  claim result.map(warning => warning.pattern)
+    == patterns.filter(pattern => not is_narrow(pattern, list))
+
   claim every pattern in patterns {
     is_narrow(pattern, list) or any warning in result { warning.pattern == pattern }
   }

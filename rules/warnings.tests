@@ -1,8 +1,11 @@
+import ./patterns { PatternTable }
+
 const list = "co.uk\n*.ck\n!www.ck\ns3.cloud.com\n*.compute.host.net\n!city.kobe.jp"
 
 fn warnings_for(patterns: Str) -> List<Text> {
-  rules = patterns.words().map(pattern => Rule.parse(pattern))
-  find_warnings(rules, SuffixList.parse(list)).map(warning => "{warning}")
+  var policy = PatternTable<()>.new()
+  for pattern in patterns.words() { policy.add(pattern, ()) }
+  policy.warnings(SuffixList.parse(list)).map(warning => "{warning}")
 }
 
 test "a pattern over a shared suffix gets a warning" {

@@ -125,12 +125,18 @@ fn spans_many_owners(pattern: ModelRule, rules: [ModelRule]) -> Bool {
   owners.size > 1 and owners.any(found => found is none or found != owners[0])
 }
 
-test "a pattern gets a warning just when it spans many owners" (
+test "the patterns that span many owners get a warning each, in the table's order" (
   drawn: List<ModelRule>,
-  pattern: ModelRule,
+  patterns: List<ModelRule>,
+  styles: (Style, Style),
 ) {
-  plain = Style { is_upper: false, has_dot: false }
   rules = drawn.filter(rule => not is_top_level_exception(rule))
-  warnings = pattern_table([pattern], plain).warnings(suffix_list(rules, plain))
-  expect warnings.size == if spans_many_owners(pattern, rules) { 1 } else { 0 }
+  warnings = pattern_table(patterns, styles.0).warnings(suffix_list(rules, styles.1))
+
+  var expected = List<Text>()
+  for pattern in patterns {
+    if spans_many_owners(pattern, rules) { expected.push_unique(rule_text(pattern)) }
+  }
+
+  expect warnings.map(warning => "{warning.pattern}") == expected
 }

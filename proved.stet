@@ -4,7 +4,7 @@ import ./names/hosts { Host }
 import ./rules/patterns { PatternTable, matches }
 import ./rules/rules { Rule, mark_size }
 import ./rules/suffixes { SuffixList }
-import ./rules/warnings { is_narrow }
+import ./rules/warnings { Warning, is_justified, is_narrow }
 
 // Whoever registers a name under a shared suffix shares an owner with no host outside that name.
 pub proof fn neighbors_are_strangers(
@@ -48,6 +48,19 @@ proof fn narrow_pattern_has_one_owner(pattern: Rule, list: SuffixList, host: Hos
 
   claim is_within(pattern.domain, list.suffix(host)) and list.suffix(host) != pattern.domain
   claim list.registrable(host) is some(name) and is_within(pattern.domain, name)
+}
+
+// No warning is a false alarm. Its pattern matches any two names that are one label under its
+// shared domain, and they have no owner in common. If an exception is all that makes the domain
+// shared, one of the two has to be that exception.
+pub proof fn warning_means_many_owners(warning: Warning, list: SuffixList, a: Host, b: Host) {
+  require is_justified(warning, list)
+  require a != b
+  require parent(a.text) == warning.shared_domain and parent(b.text) == warning.shared_domain
+  require list.is_excepted(a.text) or not list.has_exception_under(warning.shared_domain)
+
+  claim matches(warning.pattern, a) and matches(warning.pattern, b)
+  claim not list.same_owner(a, b)
 }
 
 // A generic function's claims are only proved if something calls it.

@@ -6,7 +6,7 @@ import ../names/domains { is_within, parent, parent_skips_nothing }
 import ../names/hosts { Host, HostError }
 import ./rules { Kind, Rule, RuleMap }
 import ./suffixes { SuffixList }
-import ./warnings { Warning, find_warnings, is_narrow }
+import ./warnings { Warning, find_warnings, is_justified, is_narrow }
 
 pub data Entry<Outcome: Owned> { pattern: Rule, outcome: Outcome }
 
@@ -113,6 +113,7 @@ pub fn PatternTable.closest(self, host: Host) -> read Entry<Outcome>? {
 pub fn PatternTable.warnings(self, suffixes: SuffixList) -> List<Warning> {
   claim result.map(warning => warning.pattern)
     == @entries.map(entry => entry.pattern).filter(pattern => not is_narrow(pattern, suffixes))
+  claim every warning in result { is_justified(warning, suffixes) }
 
   find_warnings(@entries.map(entry => entry.pattern), suffixes)
 }

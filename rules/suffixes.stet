@@ -17,6 +17,10 @@ pub type SuffixList {
       and (if @rules.has(:exception, domain) { @shared_domains.has(parent(domain)) })
   }
 
+  claim every domain in @shared_domains {
+    @rules.has(:exact, domain) or @rules.has(:wildcard, domain) or @has_exception_under(domain)
+  }
+
   claim every domain: Text {
     if @rules.has(:exception, domain) { parent(domain) != "" }
   }
@@ -245,6 +249,15 @@ pub spec fn SuffixList.is_shared(self, domain: Str) -> Bool {
 
 // Whether an exception says that this name has an owner, which makes its parent the suffix.
 pub spec fn SuffixList.is_excepted(self, domain: Str) -> Bool { @has_rule(:exception, domain) }
+
+// Whether the list says that unrelated owners have names one label under this domain.
+pub spec fn SuffixList.has_owners_under(self, domain: Str) -> Bool {
+  domain == "" or @is_shared(domain) or @has_rule(:wildcard, domain) or @has_exception_under(domain)
+}
+
+pub spec fn SuffixList.has_exception_under(self, domain: Str) -> Bool {
+  any excepted: Text { @is_excepted(excepted) and parent(excepted) == domain }
+}
 
 pub spec fn SuffixList.has_rule(self, kind: Kind, domain: Str) -> Bool { @rules.has(kind, domain) }
 

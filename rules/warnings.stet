@@ -29,6 +29,8 @@ pub fn find_warnings(patterns: [Rule], list: SuffixList) -> List<Warning> {
     patterns.has(warning.pattern) and not is_narrow(warning.pattern, list)
   }
 
+  claim every warning in result { is_justified(warning, list) }
+
   shared_inside = index_by_ancestor(list.shared_domains)
   var warnings = List<Warning>()
   for pattern in patterns {
@@ -87,4 +89,11 @@ pub spec fn is_narrow(pattern: Rule, list: SuffixList) -> Bool {
     or (pattern.domain != ""
       and not list.is_shared(pattern.domain)
       and every shared in list.shared_domains { not is_within(shared, pattern.domain) })
+}
+
+// Whether a warning's message is true: its pattern covers a domain that unrelated owners share.
+pub spec fn is_justified(warning: Warning, list: SuffixList) -> Bool {
+  warning.pattern.kind != :exact
+    and is_within(warning.shared_domain, warning.pattern.domain)
+    and list.has_owners_under(warning.shared_domain)
 }

@@ -8,7 +8,7 @@ import ./idna
 // A host name in its normal form: in lower case, with no trailing dot, and with each Unicode label
 // in its "xn--" form.
 pub type Host { pub readonly text: Text }
-  claim is_normal(@text)
+  claim is_normal(@text) and not has_numeric_end(@text)
 
 pub Host is Equal
 
@@ -69,6 +69,8 @@ fn is_ipv6(name: Str) -> Bool {
 // Resolvers read such a name as an IPv4 address, even 127.1 or 0x7f000001. Addresses are grouped
 // from the left, so as names 10.0.0.1 and 192.168.0.1 would get the same owner.
 fn ends_in_number(name: Str) -> Bool {
+  claim result == has_numeric_end(name)
+
   last = name.cut_last('.').1 else name
   if last.strip_prefix("0x") is some(digits) {
     digits.bytes.all(byte => byte is '0'..='9' | 'a'..='f')
@@ -86,7 +88,19 @@ pub spec fn is_normal(name: [u8]) -> Bool {
     }
 }
 
-spec fn is_acceptable(name: Str) -> Bool { is_normal(name) and not ends_in_number(name) }
+// Whether the last label is a decimal or a hexadecimal number.
+spec fn has_numeric_end(name: [u8]) -> Bool {
+  any start in 0..=name.size {
+    (start == 0 or name[start - 1] == '.') and is_number(name[start..])
+  }
+}
+
+spec fn is_number(label: [u8]) -> Bool {
+  (every byte in label { byte is '0'..='9' })
+    or (label.starts_with("0x") and every byte in label[2..] { byte is '0'..='9' | 'a'..='f' })
+}
+
+spec fn is_acceptable(name: Str) -> Bool { is_normal(name) and not has_numeric_end(name) }
 
 spec fn without_final_dot(name: Str) -> Str {
   if name.ends_with(".") { name[..name.size - 1] } else { name }

@@ -29,7 +29,16 @@ test "an IP address is refused in any spelling" {
   expect Host.parse(spelling) fails :ip_address
 }
 
-expect "{HostError.bad_character('/')}" == "a host name can't contain U+002F"
+test "a name that ends in a number is refused, whatever comes before it" {
+  number = each("9", "0123456789", "0x0123456789abcdef", "0XABCDEF", "０ｘｆ")
+  expect Host.parse("{each("", "example.", "bücher.de.")}{number}") fails :ip_address
+}
+
+test "each refusal has a message" {
+  expect "{HostError.bad_character('/')}" == "a host name can't contain U+002F"
+  expect "{HostError.empty}" == "the host name is empty"
+  expect "{HostError.empty_label}" == "the host name has an empty label"
+}
 
 test "a Unicode name is the same host as its ASCII form" {
   spelling = each("bücher.de", "BÜCHER.DE.", "bu\u{308}cher.de", "bücher。de。", "XN--BCHER-KVA.de")

@@ -71,6 +71,24 @@ fn normal_form(spelling: Str) -> Text? {
   (Host.parse(spelling) catch _ { return none }).text
 }
 
+test "each of the four dots separates labels, and may end a name" {
+  dot = each(".", "。", "．", "｡")
+  end = each("", ".", "。", "．", "｡")
+  expect Host.parse("a{dot}example.com{end}").text == "a.example.com"
+  expect Host.parse("ü{dot}bücher{dot}de{end}").text == "xn--tda.xn--bcher-kva.de"
+  expect Host.parse("a{dot}{dot}com{end}") fails :empty_label
+  if end != "" { expect Host.parse("a.com{dot}{end}") fails :empty_label }
+}
+
+test "no other character adds a label or takes one away" {
+  for code in 0..0x11_0000 {
+    c = Char.of(u32(code)) else continue
+    text = normal_form("a{c}b.com") else continue
+    expect text.count(".") == if code is 0x2e | 0x3002 | 0xff0e | 0xff61 { 2 } else { 1 }
+    expect text.ends_with(".com") and normal_form(text) == text
+  }
+}
+
 test "every letter that has two cases gives the same host in both" {
   for code in 0..0x2_0000 {
     capital = Char.of(u32(code)) else continue

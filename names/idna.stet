@@ -26,6 +26,10 @@ fn encode_label(label: Str) -> Text {
 
 // Returns what a character stands for in a name, or none if it has no place in one.
 fn fold(character: Char) -> Text? {
+  // Each dot ends a label, and nothing else does.
+  claim if is_dot("{character}") { result == "." }
+  claim if not is_dot("{character}") and result is some(text) { not text.has('.') }
+
   match character {
     '.' | '。' | '．' | '｡' => "."
 
@@ -49,4 +53,9 @@ fn is_visible(c: Char) -> Bool {
     :space_separator | :line_separator | :paragraph_separator => false
     else => not unicode.is_default_ignorable(c) and c is not '\u{fffc}' | '\u{fffd}'
   }
+}
+
+// The four full stops that separate labels (RFC 3490, section 3.1).
+pub spec fn is_dot(text: Str) -> Bool {
+  text == "\u{2e}" or text == "\u{3002}" or text == "\u{ff0e}" or text == "\u{ff61}"
 }

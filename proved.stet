@@ -1,6 +1,7 @@
 // Laws that span several calls. This file is only here for its proofs, and users can't import it.
 import ./names/domains { is_within, parent }
 import ./names/hosts { Host }
+import ./names/idna { ends_with_dot, is_dot }
 import ./rules/patterns { PatternTable, matches }
 import ./rules/rules { Rule, mark_size }
 import ./rules/suffixes { SuffixList }
@@ -98,5 +99,29 @@ pub proof fn rule_spelling_is_ignored(plain: Str, other: Str) {
     prove plain[size..].lower_ascii() == plain.lower_ascii()[size..]
     prove other[size..].lower_ascii() == other.lower_ascii()[size..]
     spelling_is_ignored(plain[size..], other[size..])
+  }
+}
+
+// A trailing dot of any kind makes no difference to a name, even to one that isn't ASCII.
+pub proof fn trailing_dot_is_ignored(plain: Str, dot: Str, dotted: Str) {
+  require is_dot(dot) and dotted == plain + dot and not ends_with_dot(plain)
+
+  claim if Host.parse(plain) returns host { Host.parse(dotted) == host }
+  claim if Host.parse(dotted) returns host { Host.parse(plain) == host }
+}
+
+// Nor does it to a rule.
+pub proof fn rule_trailing_dot_is_ignored(plain: Str, dot: Str, dotted: Str) {
+  require is_dot(dot) and dotted == plain + dot and not ends_with_dot(plain)
+
+  claim if Rule.parse(plain) returns rule { Rule.parse(dotted) == rule }
+  claim if Rule.parse(dotted) returns rule { Rule.parse(plain) == rule }
+
+  if plain != "*" {
+    size = mark_size(plain)
+    prove mark_size(dotted) == size
+    prove dotted[size..] == plain[size..] + dot
+    prove not ends_with_dot(plain[size..])
+    trailing_dot_is_ignored(plain[size..], dot, dotted[size..])
   }
 }

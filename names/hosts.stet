@@ -36,13 +36,16 @@ pub fn Host.parse(spelling: Str) -> Host fails HostError {
   claim if spelling.is_ascii() { succeeds == is_acceptable(normal) }
   claim if spelling.is_ascii() and succeeds { result.text == normal }
 
-  var text = if spelling.is_ascii() {
-    spelling.lower_ascii()
+  parse_labels(idna.trim_final_dot(spelling))
+}
+
+fn parse_labels(name: Str) -> Host fails HostError {
+  text = if name.is_ascii() {
+    name.lower_ascii()
   } else {
-    idna.to_ascii(spelling) catch e { fail :bad_character(e.character) }
+    idna.to_ascii(name) catch e { fail :bad_character(e.character) }
   }
 
-  if text.ends_with(".") { text.truncate(text.size - 1) }
   if find_problem(text) is some(problem) { fail problem }
   Host { text }
 }

@@ -20,6 +20,20 @@ pub fn to_ascii(name: Str) -> Text fails BadCharacter {
   composed.split('.').map(encode_label).join(".")
 }
 
+// Returns a name without its trailing dot, whichever of the four that is.
+pub fn trim_final_dot(name: Str) -> Str {
+  claim if ends_with_dot(name) {
+    name.starts_with(result) and is_dot(name[result.size..])
+  } else {
+    result == name
+  }
+
+  name.strip_suffix(".")
+    else name.strip_suffix("。")
+    else name.strip_suffix("．")
+    else name.trim_suffix("｡")
+}
+
 fn encode_label(label: Str) -> Text {
   if label.is_ascii() { label } else { "xn--{punycode.encode(label)}" }
 }
@@ -56,6 +70,10 @@ fn is_visible(c: Char) -> Bool {
 }
 
 // The four full stops that separate labels (RFC 3490, section 3.1).
-pub spec fn is_dot(text: Str) -> Bool {
+pub spec fn is_dot(text: [u8]) -> Bool {
   text == "\u{2e}" or text == "\u{3002}" or text == "\u{ff0e}" or text == "\u{ff61}"
+}
+
+pub spec fn ends_with_dot(name: [u8]) -> Bool {
+  any start in 0..name.size { is_dot(name[start..]) }
 }

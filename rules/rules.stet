@@ -3,6 +3,7 @@
 must only panic explicitly
 
 import ../names/hosts { Host, HostError, is_normal }
+import ../names/idna { is_dot, trim_final_dot }
 
 // Written as example.com, *.example.com and !example.com.
 pub type Kind = exact | wildcard | exception
@@ -26,7 +27,7 @@ pub Rule is Shown {
 
 // Reads a rule's mark, and then its name, which is accepted and normalized just as a host's is.
 pub fn Rule.parse(spelling: Str) -> Rule fails HostError {
-  spec is_root = spelling == "*" or spelling == "*."
+  spec is_root = spelling == "*" or (spelling.starts_with("*") and is_dot(spelling[1..]))
   spec name = spelling[mark_size(spelling)..]
 
   claim if is_root {
@@ -38,7 +39,7 @@ pub fn Rule.parse(spelling: Str) -> Rule fails HostError {
     spelling == mark(result.kind) + name and result.domain == Host.parse(name).text
   }
 
-  if spelling is "*" | "*." { return Rule { kind: :wildcard, domain: "" } }
+  if trim_final_dot(spelling) == "*" { return Rule { kind: :wildcard, domain: "" } }
 
   (kind, name) = if spelling.strip_prefix("*.") is some(rest) {
     (Kind.wildcard, rest)

@@ -2,7 +2,7 @@ test "a rule's name is normalized like a host's" {
   expect Rule.parse("CO.UK.") == Rule { kind: :exact, domain: "co.uk" }
   expect Rule.parse("*.Bücher.de") == Rule { kind: :wildcard, domain: "xn--bcher-kva.de" }
   expect Rule.parse("!WWW.ck.") == Rule { kind: :exception, domain: "www.ck" }
-  expect Rule.parse(each("*", "*.")) == Rule { kind: :wildcard, domain: "" }
+  expect Rule.parse(each("*", "*.", "*。", "*．", "*｡")) == Rule { kind: :wildcard, domain: "" }
 }
 
 // The proof that spelling doesn't matter only covers ASCII.

@@ -1,4 +1,5 @@
 import unicode
+import ./punycode
 
 test "letter case and a trailing dot are dropped" {
   spelling = each("www.example.com", "WWW.Example.COM", "www.example.com.", "Www.Example.Com.")
@@ -97,6 +98,60 @@ test "every letter that has two cases gives the same host in both" {
       expect normal_form("a{capital}.com.") == normal_form("a{small}.com")
     }
   }
+}
+
+test "capitals change the host only for the letters that they lose" {
+  var changed = ""
+  for code in 0..0x2_0000 {
+    small = Char.of(u32(code)) else continue
+    capital = unicode.upper("{small}")
+    if capital != "{small}" and normal_form("a{capital}.com") != normal_form("a{small}.com") {
+      changed.push_char(small)
+    }
+  }
+
+  expect changed == "ßıς"
+}
+
+test "a character gives the same host whether or not it's decomposed" {
+  for code in 0..0x3_0000 {
+    c = Char.of(u32(code)) else continue
+    parts = unicode.nfd("{c}")
+    if parts != "{c}" {
+      expect normal_form("a{parts}.com") == normal_form("a{c}.com")
+    }
+  }
+}
+
+// Some spellings of a few letters, each with the letter that it stands for.
+table Letter | written: Str | folded: Str {
+  plain      | "a"          | "a"
+  capital    | "A"          | "a"
+  wide       | "Ａ"         | "a"
+  hyphen     | "-"          | "-"
+  underscore | "_"          | "_"
+  accented   | "Ü"          | "ü"
+  decomposed | "u\u{308}"   | "ü"
+  ligature   | "ﬁ"          | "fi"
+  sharp_s    | "ẞ"          | "ß"
+  han        | "食"         | "食"
+  astral     | "𐐀"          | "𐐨"
+}
+
+type Label = List<Letter> where it.size > 0
+
+// The repeats take labels and names past DNS's limits, where no letter may be lost.
+test "each label is converted whole, and apart from the others" (labels: List<Label>) {
+  (letter_repeats, label_repeats) = each((1, 1), (70, 1), (1, 130))
+  var spelling = "", expected = ""
+  for label in labels {
+    folded = label.map(letter => letter.folded).join("").repeat(letter_repeats)
+    spelling.add(label.map(letter => letter.written).join("").repeat(letter_repeats) + ".")
+    expected.add(if folded.is_ascii() { "{folded}." } else { "xn--{punycode.encode(folded)}." })
+  }
+
+  expect normal_form(spelling.repeat(label_repeats) + "com")
+    == expected.repeat(label_repeats) + "com"
 }
 
 test "a normal form is its own normal form" (spelling: Text) {

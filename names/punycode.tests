@@ -59,3 +59,14 @@ test "a label can be decoded again, so no two have the same encoding" (chars: Li
   for c in chars { label.push_char(c) }
   expect decode(encode(label)) == chars
 }
+
+// Generated labels are short, and only reach the lowest levels of the encoder's tree.
+test "so can a long one" {
+  var label = ""
+  for n in 0..5000 {
+    code = if n % 7 == 0 { 97 + n % 26 } else { 0x80 + n * 7919 % 0xd000 + n % 3 * 0x1_0000 }
+    label.push_char(Char.of(u32(code)) else panic("not a character"))
+  }
+
+  expect decode(encode(label)) == label.char_list()
+}

@@ -68,6 +68,9 @@ test "invisible characters and hidden dots are refused" {
   expect Host.parse("exam{c}ple.com") fails :bad_character(c)
 }
 
+// Its compatibility form is 。, which other programs may split at.
+expect Host.parse("a\u{fe12}example.com") fails :bad_character('\u{fe12}')
+
 fn normal_form(spelling: Str) -> Text? {
   (Host.parse(spelling) catch _ { return none }).text
 }

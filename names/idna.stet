@@ -42,21 +42,28 @@ fn encode_label(label: Str) -> Text {
 fn fold(character: Char) -> Text? {
   // Each dot ends a label, and nothing else does.
   claim if is_dot("{character}") { result == "." }
-  claim if not is_dot("{character}") and result is some(text) { not text.has('.') }
+  claim if not is_dot("{character}") and result is some(text) {
+    not text.has('.') and every c in text.chars { not is_dot("{c}") }
+  }
 
+  if is_separator(character) { return "." }
   match character {
-    '.' | '。' | '．' | '｡' => "."
-
     // Folding would turn these into ss and σ, which spell names that others may own.
     'ß' | 'ẞ' => "ß"
     'ς' => "ς"
     else => {
       folded = unicode.nfkc(unicode.fold_full(unicode.nfkc("{character}")))
 
-      // A character such as ⒈ would add a label that the reader doesn't see.
-      if folded.chars.all(c => c != '.' and is_visible(c)) { folded } else { none }
+      // A character such as ⒈ or ︒ would add a label that the reader doesn't see.
+      if folded.chars.all(c => not is_separator(c) and is_visible(c)) { folded } else { none }
     }
   }
+}
+
+fn is_separator(c: Char) -> Bool {
+  claim result == is_dot("{c}")
+
+  c is '.' | '。' | '．' | '｡'
 }
 
 // Programs disagree on whether to drop an invisible character or to encode it, so a name that has

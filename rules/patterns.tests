@@ -49,3 +49,18 @@ test "a bad or repeated pattern is refused, and changes nothing" {
   expect patterns.add("*example.com", "bad") fails PatternError { problem: :bad_name(_), .. }
   expect patterns.entries.map(entry => entry.outcome) == ["*.example.com"]
 }
+
+test "a refusal names the pattern as it was written" {
+  (pattern, message) = each(
+    ("A.com.", "the table already has the pattern A.com."),
+    ("*a.com", "bad pattern *a.com: a host name can't contain U+002A"),
+  )
+
+  var patterns = table_of("a.com")
+  _ = patterns.add(pattern, "again") catch e {
+    expect "{e}" == message
+    return
+  }
+
+  expect false
+}

@@ -108,7 +108,7 @@ pub fn SuffixList.parse(text: Str) -> SuffixList fails ListError {
 
 // A lone CR ends a line too. Otherwise a list with such line endings that begins with a comment
 // would be read as one long comment, with no rules.
-fn split_lines(text: Str) -> List<Str> {
+pub fn split_lines(text: Str) -> List<Str> {
   claim result == text.lines().flat_map(line => line.parts('\r'))
 
   var lines = List<Str>()
@@ -120,7 +120,7 @@ fn split_lines(text: Str) -> List<Str> {
 }
 
 // Returns a line's rule, or none if the line is blank or just a comment.
-fn read_line(line: Str) -> Rule? fails LineProblem {
+pub fn read_line(line: Str) -> Rule? fails LineProblem {
   spec written = words_before_comment(line)
 
   claim if written.size == 0 { succeeds and result is none }

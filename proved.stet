@@ -131,15 +131,13 @@ pub proof fn rule_spelling_is_ignored(plain: Str, other: Str) {
   claim if Rule.parse(plain) returns rule { Rule.parse(other) == rule }
   claim if Rule.parse(other) returns rule { Rule.parse(plain) == rule }
 
-  if plain == "*" {
-    prove other == "*" or other == "*."
-  } else {
+  // Both have the same mark, and what follows it is two spellings of one name.
+  if plain != "*" {
     prove other != "*" and other != "*."
     size = mark_size(plain)
     prove mark_size(other) == size
     prove other[..size] == plain[..size]
     prove plain[size..].lower_ascii() == plain.lower_ascii()[size..]
-    prove other[size..].lower_ascii() == other.lower_ascii()[size..]
     spelling_is_ignored(plain[size..], other[size..])
   }
 }

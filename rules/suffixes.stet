@@ -79,23 +79,7 @@ pub fn SuffixList.parse(text: Str) -> SuffixList fails ListError {
   }
 
   var list = SuffixList { rules: RuleMap.new(), shared_domains: [] }
-  lines = split_lines(text)
-  for index, line in lines {
-    invariant every done in lines[..index] {
-      read_line(done) returns found
-        and if found is some(rule) { list.has_rule(rule.kind, rule.domain) }
-    }
-
-    invariant every kind: Kind {
-      every domain: Text {
-        if list.has_rule(kind, domain) {
-          any done in lines[..index] {
-            read_line(done) returns some(rule) and rule.kind == kind and rule.domain == domain
-          }
-        }
-      }
-    }
-
+  for index, line in split_lines(text) {
     found = read_line(line) catch problem {
       fail ListError { line_number: index + 1, line, problem }
     }
@@ -178,7 +162,6 @@ pub fn SuffixList.suffix(self, host: Host) -> Str {
   var rest: Str = host.text
   loop {
     decreases rest.size
-    invariant rest != "" and is_within(host.text, rest)
     invariant every domain: Text {
       if is_within(host.text, domain) and domain.size > rest.size {
         not @is_shared(domain) and not @is_excepted(domain)

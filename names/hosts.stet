@@ -36,6 +36,14 @@ pub fn Host.parse(spelling: Str) -> Host fails HostError {
   claim if spelling.is_ascii() { succeeds == is_acceptable(normal) }
   claim if spelling.is_ascii() and succeeds { result.text == normal }
 
+  // Any other name is converted whole, and then has to pass the same test.
+  spec name = idna.trim_final_dot(spelling)
+
+  claim if not name.is_ascii() {
+    succeeds == (idna.to_ascii(name) returns converted and is_acceptable(converted))
+      and if succeeds { result.text == idna.to_ascii(name) }
+  }
+
   parse_labels(idna.trim_final_dot(spelling))
 }
 

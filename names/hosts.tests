@@ -46,6 +46,7 @@ test "a Unicode name is the same host as its ASCII form" {
   expect Host.parse(spelling).text == "xn--bcher-kva.de"
 }
 
+expect Host.parse("WWW.Bücher.de").text == "www.xn--bcher-kva.de"
 expect Host.parse("食狮.公司.cn").text == "xn--85x722f.xn--55qx5d.cn"
 expect Host.parse("ｅｘａｍｐｌｅ．ＣＯＭ").text == "example.com"
 
@@ -65,6 +66,11 @@ test "Unicode can't hide what's refused in ASCII" {
 
 test "invisible characters and hidden dots are refused" {
   c = each('\u{ad}', '\u{200d}', '\u{202e}', '\u{a0}', '\u{fe0f}', '\u{3164}', '\u{fffd}', '⒈', '․')
+  expect Host.parse("exam{c}ple.com") fails :bad_character(c)
+}
+
+test "so are controls, line breaks, and private or unassigned characters" {
+  c = each('\u{85}', '\u{1680}', '\u{2028}', '\u{2029}', '\u{e000}', '\u{fffc}', '\u{10ffff}')
   expect Host.parse("exam{c}ple.com") fails :bad_character(c)
 }
 

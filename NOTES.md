@@ -8,18 +8,21 @@
 ## Rules that must always hold
 1. A rule for `example.com` never matches `badexample.com`. Only whole labels match.
 2. An exception beats a wildcard, and otherwise the longest suffix wins.
-3. Letter case and a trailing dot never change the answer.
+3. Letter case and a trailing dot never change the answer, in a host, a suffix rule or a pattern.
 4. Two people who registered different names under a shared suffix are never taken for one owner.
 5. A host gets the outcome of the closest pattern that matches it, whatever the order of the table.
 6. A pattern that gets no warning never matches the hosts of two owners.
+7. A suffix list that's accepted has every rule of its text, since a dropped rule makes many owners look like one.
 
 ## Other rules
 - A label may hold underscores, and may begin or end with a hyphen.
 - Names and labels have no length limit, since the spec gives none. A name that's accepted may be too long for DNS.
 - Whitespace around a name isn't trimmed, and two trailing dots are refused.
 - Unicode names are folded as in browsers, but invisible characters are refused, even the joiners that some Persian and Sinhala names have. The `xn--` form of such a name is accepted.
+- A character that hides a dot, such as `⒈` or `︒`, is refused. The `*.` or `!` in front of a rule has to be ASCII.
 - An `xn--` label is taken as it's written, and isn't decoded. Names that only look alike are different hosts.
 - In a suffix list, an exact rule beats an exception for the same name, since its suffix is longer. An exception with no wildcard above it still makes its parent the suffix.
 - A line of a suffix list ends with LF, CR LF or a lone CR.
 - A star can only be a rule's whole first label. A suffix list refuses a line with two rules, and an exception for a top-level name, but accepts a rule that's repeated.
 - A pattern gets its warning even if closer patterns cover all but one of its owners. An exact pattern never gets one.
+- If a pattern covers several shared domains, its warning names one of them, and which one can depend on the order of the suffix list.

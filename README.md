@@ -37,7 +37,7 @@ demo/main.stet is a whole program. Build it with `stet build demo/main.stet -o t
 | `suffixes.same_owner(a, b)` | Says whether two hosts have the same registrable name. It's false if either has none, even for `localhost` and `localhost`. |
 | `policy.add(pattern, outcome)` | Adds a pattern, with an outcome of any type. It fails if the pattern is bad, or is there already. |
 | `policy.closest(host)` | Returns the closest `pattern` that matches and its `outcome`, or none. |
-| `policy.warnings(suffixes)` | Lists the patterns that span many owners. Call it once the table is built. |
+| `policy.warnings(suffixes)` | Lists the patterns that span many owners, in the table's order. Call it once the table is built. |
 
 Once a host has been allowed, connect to `host.text` and not to the spelling that you were given, since other libraries may convert a Unicode name differently.
 
@@ -51,23 +51,37 @@ A suffix list has the format of the Public Suffix List, with one rule on each li
 | `!b.a.com` | b.a.com has one owner, despite the wildcard | Matches b.a.com and every name under it |
 | `*` | Each top-level name is a shared suffix, even without this rule | Matches every name |
 
-An exception beats the wildcards above it, and otherwise the longest suffix wins. For patterns with the same domain, an exact one or a wildcard is closer than an exception. The order of the rules never matters.
+An exception beats the wildcards above it, and otherwise the longest suffix wins. For patterns with the same domain, an exact one or a wildcard is closer than an exception. The order of the rules never changes a suffix or an outcome.
 
 A pattern gets a warning if it covers a shared suffix. That includes `*.amazonaws.com` when the list only has `s3.amazonaws.com`.
 
 ## What's proved
-- Every `Host` is in normal form. Two ASCII spellings that differ only in letter case and a trailing dot give the same `Host`, or are both refused. A well-formed ASCII name is refused only if it looks like an IP address.
-- A host's suffix is the longest that the list's rules give, in whole labels, with an exception beating a wildcard. Its registrable name is one label longer, and the parts of a split join up to the host's name.
-- A host inside a name that's registered under a shared suffix never shares an owner with a host outside that name.
-- `closest` finds a pattern exactly when one matches, and that pattern is closer than every other match. `add` stores the pattern and its outcome, or fails and changes nothing.
-- If a pattern gets no warning, any two different hosts that it matches share an owner.
-- No index or sum in the package's own code can fail, outside the Punycode encoder. Those in it are checked at run time.
+**Names and rules**
+- Every `Host` is lower-case ASCII with no empty label, and its last label isn't a number. A well-formed ASCII name is refused only if it ends in a decimal or hexadecimal number.
+- A rule's kind is the one that its `*.` or `!` says, and the name after that is read just as a host's is.
+- Two ASCII spellings of a host, a suffix rule or a pattern that differ only in letter case and a trailing dot give the same result, or are both refused.
+- One trailing dot makes no difference to a Unicode name or rule either, whether it's `.`, `。`, `．` or `｡`.
+- Each of those four folds to a dot, and no other character folds to anything that has one. The steps that then turn the folded text into labels are only tested.
 
-The table's proofs are checked with Int as the outcome. proved.stet has the laws that span several calls.
+**Suffix lists**
+- A list has the rule of every line of its text, and no other rules. `parse` fails exactly when a line is bad, and names the first such line.
+- A host's suffix is the longest that the list's rules give, in whole labels, with an exception beating a wildcard. The order of the rules doesn't change it.
+- A host's registrable name is one label longer than its suffix, and the parts of a split join up to the host's name.
+- A host inside a name that's registered under a shared suffix never shares an owner with a host outside that name.
+
+**Pattern tables**
+- `closest` finds a pattern exactly when one matches, and that pattern is closer than every other match. The order of the table doesn't change the outcome.
+- `add` stores the pattern and its outcome. If the pattern is bad or is there already, it fails and changes nothing.
+- If a pattern gets no warning, any two different hosts that it matches share an owner.
+- Each warning names a domain that its pattern covers, and under which the list says that unrelated owners have names. Warnings come in the table's order, and no pattern gets two.
+
+No index or sum in the package's own code can fail, outside the Punycode encoder. Those in it are checked at run time.
+
+The proofs cover calls that return, and rely on what Stet's own libraries claim, such as how text is split into lines and words. The table's proofs are checked with Int as the outcome. proved.stet has the laws that span several calls.
 
 ## What's only tested
-- Reading the text of a suffix list or a pattern, including its letter case and trailing dot. The proofs start from the rules that were read.
-- Folding and encoding Unicode names, and recognizing IP addresses.
-- That each pattern with a warning really does span many owners.
+- Converting a Unicode name to ASCII, including its letter case, the characters that are refused, and Punycode. For such a name or rule, the proofs start from what the conversion returned.
+- Which reason is given for a refused name, and the wording of errors and warnings.
+- Speed.
 
-tests/model.tests compares suffixes, patterns and warnings with a slow model, on generated rules. test/large.stet runs 400,000 rules, 200,000 patterns and names of several megabytes.
+tests/model.tests compares suffixes, patterns and warnings with a slow model, on generated rules. test/uts46.py compares every Unicode character with the table in Python's `idna` package, and is skipped if that's missing or has another version of Unicode. test/large.stet runs 400,000 rules, 200,000 patterns and names of several megabytes.

@@ -21,3 +21,38 @@ test "one long rule doesn't stall a host with many labels" {
   host = Host.parse("a.".repeat(1_000_000) + "example.com")
   expect list.registrable(host) == "example.com"
 }
+
+// The ways for a name to be long. Each is its unit, repeated to a megabyte.
+table Shape           | unit: Str {
+  many_labels         | "a."
+  one_label           | "a"
+  many_unicode_labels | "ü.a.a.a."
+  one_unicode_label   | "食狮"
+}
+
+fn long_name(shape: Shape, domain: Str) -> Text {
+  "{shape.unit.repeat(1_000_000 / shape.unit.size)}a.{domain}"
+}
+
+test "every call copes with long rules, patterns and hosts together" {
+  name = long_name(each(Shape.all), "site.com")
+  rules = ordinary_rules() + ["{name}", "*.{name}", "!www.{name}"]
+  list = SuffixList.parse(rules.join("\n"))
+
+  var patterns = PatternTable<Text>.new()
+  for rule in rules + ["*.site.com", "*.example.com"] { patterns.add(rule, rule) }
+
+  warned = patterns.warnings(list).filter(warning => warning.pattern.domain.ends_with(".com"))
+  expect warned.map(warning => warning.pattern.domain) == [Host.parse(name).text, "site.com"]
+
+  inside = Host.parse("ann.users.{name}")
+  expect list.registrable(inside) == inside.text
+  expect patterns.closest(inside)?.outcome == "*.{name}"
+
+  for shape in Shape.all {
+    outside = Host.parse(long_name(shape, "example.com"))
+    expect list.split(outside).registrable == "example.com"
+    expect not list.same_owner(inside, outside)
+    expect patterns.closest(outside)?.outcome == "*.example.com"
+  }
+}

@@ -70,25 +70,26 @@ pub type RuleMap<V: Owned> {
   exact: Map<Text, V>,
   wildcards: Map<Text, V>,
   exceptions: Map<Text, V>,
-  longest_domain: Size,
+  domain_sizes: Set<Size>,
 }
-  claim every domain, _ in @exact { domain.size <= @longest_domain }
-  claim every domain, _ in @wildcards { domain.size <= @longest_domain }
-  claim every domain, _ in @exceptions { domain.size <= @longest_domain }
+  claim every domain, _ in @exact { @domain_sizes.has(domain.size) }
+  claim every domain, _ in @wildcards { @domain_sizes.has(domain.size) }
+  claim every domain, _ in @exceptions { @domain_sizes.has(domain.size) }
 
 pub fn RuleMap.new() -> RuleMap<V> {
   claim every kind: Kind {
     every domain: Text { not result.has(kind, domain) }
   }
 
-  RuleMap { exact: Map(), wildcards: Map(), exceptions: Map(), longest_domain: 0 }
+  RuleMap { exact: Map(), wildcards: Map(), exceptions: Map(), domain_sizes: Set() }
 }
 
 pub fn RuleMap.get(self, kind: Kind, domain: Str) -> read V? {
   from self
 
-  // Without this, hashing each suffix of a very long name would take quadratic time.
-  if domain.size > @longest_domain { return none }
+  // Hashing each suffix of a very long name would take quadratic time, so only those that are the
+  // size of some rule are hashed.
+  if not @domain_sizes.has(domain.size) { return none }
   match kind {
     :exact => @exact.get(domain)
     :wildcard => @wildcards.get(domain)
@@ -111,7 +112,7 @@ pub fn RuleMap.put(edit self, rule: Rule, take value: V) {
     }
   }
 
-  @longest_domain = max(@longest_domain, rule.domain.size)
+  @domain_sizes.add(rule.domain.size)
   match rule.kind {
     :exact => @exact[rule.domain] = value
     :wildcard => @wildcards[rule.domain] = value

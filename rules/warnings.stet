@@ -31,7 +31,8 @@ pub fn find_warnings(patterns: [Rule], list: SuffixList) -> List<Warning> {
 
   claim every warning in result { is_justified(warning, list) }
 
-  shared_inside = index_by_ancestor(list.shared_domains)
+  sizes = Set.of(patterns.map(pattern => pattern.domain.size))
+  shared_inside = index_by_ancestor(list.shared_domains, sizes)
   var warnings = List<Warning>()
   for pattern in patterns {
     if pattern.kind == :exact { continue }
@@ -45,15 +46,16 @@ pub fn find_warnings(patterns: [Rule], list: SuffixList) -> List<Warning> {
   warnings
 }
 
-// Maps each domain that has any of these names within it to one of them.
-fn index_by_ancestor(names: [Text]) -> Map<Str, Str> {
+// Maps each domain that has any of these names within it to one of them. It only has the domains of
+// the given sizes, since hashing every domain above a very long name would take quadratic time.
+fn index_by_ancestor(names: [Text], sizes: Set<Int>) -> Map<Str, Str> {
   claim every domain, name in result {
     domain != "" and names.has(name) and is_within(name, domain)
   }
 
   claim every name in names {
     every domain: Text {
-      if domain != "" and is_within(name, domain) { result.has(domain) }
+      if domain != "" and sizes.has(domain.size) and is_within(name, domain) { result.has(domain) }
     }
   }
 
@@ -65,16 +67,20 @@ fn index_by_ancestor(names: [Text]) -> Map<Str, Str> {
 
       invariant every done in names[..at] {
         every domain: Text {
-          if domain != "" and is_within(done, domain) { index.has(domain) }
+          if domain != "" and sizes.has(domain.size) and is_within(done, domain) {
+            index.has(domain)
+          }
         }
       }
 
       invariant every domain: Text {
-        if is_within(name, domain) and domain.size > rest.size { index.has(domain) }
+        if sizes.has(domain.size) and is_within(name, domain) and domain.size > rest.size {
+          index.has(domain)
+        }
       }
 
       proof parent_skips_nothing(name, rest)
-      if not index.has(rest) { index[rest] = name }
+      if sizes.has(rest.size) and not index.has(rest) { index[rest] = name }
       rest = parent(rest)
     }
   }

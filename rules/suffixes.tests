@@ -49,6 +49,13 @@ test "a comment ends with its line, whatever the line ending" {
   expect suffix_of(list, "ann.github.io") == "github.io"
 }
 
+test "a list whose lines end with U+2028 isn't taken for one long comment" {
+  expect SuffixList.parse("// A list\u{2028}co.uk\u{2028}github.io\u{2028}") fails ListError {
+    line_number: 1,
+    ..,
+  }
+}
+
 test "a long line keeps its rule" {
   size = each(60, 100, 300, 5000)
   long = "{"a".repeat(size)}.com"

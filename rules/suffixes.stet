@@ -70,6 +70,11 @@ pub fn SuffixList.parse(text: Str) -> SuffixList fails ListError {
     }
   }
 
+  // No comment runs on past a line break, where a reader would see another rule.
+  claim if succeeds {
+    every line in all_lines { not hides_a_line(line) }
+  }
+
   // It only fails for a bad line, and names the first.
   claim if fails error {
     1 <= error.line_number <= all_lines.size
@@ -247,6 +252,12 @@ pub spec fn SuffixList.has_rule(self, kind: Kind, domain: Str) -> Bool { @rules.
 spec fn words_before_comment(line: Str) -> List<List<u8>> {
   words = line.word_list()
   words[..words.find_where(word => word.starts_with("//")) else words.size]
+}
+
+// Whether a comment has one of Unicode's other line breaks in it (UAX 14).
+spec fn hides_a_line(line: Str) -> Bool {
+  line.cut_text("//").1 is some(comment)
+    and any c in comment.chars { Int(c) is 0x0b | 0x0c | 0x85 | 0x2028 | 0x2029 }
 }
 
 spec fn is_top_level_exception(rule: Rule) -> Bool {

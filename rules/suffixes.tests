@@ -1,3 +1,5 @@
+import extra/ucd/breaks
+
 fn suffix_of(list: Str, name: Str) -> Text {
   host = Host.parse(name)
   SuffixList.parse(list).suffix(host)
@@ -53,6 +55,23 @@ test "a list whose lines end with U+2028 isn't taken for one long comment" {
   expect SuffixList.parse("// A list\u{2028}co.uk\u{2028}github.io\u{2028}") fails ListError {
     line_number: 1,
     ..,
+  }
+}
+
+// Unicode's own table says where a line breaks (UAX 14).
+test "a rule after any line break is kept or refused, and no other character ends a comment" {
+  host = Host.parse("example.co.uk")
+  for code in 0..0x1_0000 {
+    c = Char.of(u32(code)) else continue
+    is_break = breaks.line_segments("a{c}b").count() > 1
+      and breaks.line_segments("a{c}b").first()?.break_kind == :mandatory
+
+    list = SuffixList.parse("// A list{c}co.uk") catch _ {
+      expect is_break
+      continue
+    }
+
+    expect list.suffix(host) == if is_break { "co.uk" } else { "uk" }
   }
 }
 

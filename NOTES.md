@@ -22,7 +22,7 @@
 - A character that hides a dot, such as `⒈` or `︒`, is refused. The `*.` or `!` in front of a rule has to be ASCII.
 - An `xn--` label is taken as it's written, and isn't decoded. Names that only look alike are different hosts.
 - In a suffix list, an exact rule beats an exception for the same name, since its suffix is longer. An exception with no wildcard above it still makes its parent the suffix.
-- A line of a suffix list ends with LF, CR LF or a lone CR.
+- A line of a suffix list ends with LF, CR LF or a lone CR. A comment with any other line break in it (VT, FF, U+0085, U+2028 or U+2029) is refused, since it could hide rules.
 - A star can only be a rule's whole first label. A suffix list refuses a line with two rules, and an exception for a top-level name, but accepts a rule that's repeated.
 - A pattern gets its warning even if closer patterns cover all but one of its owners. An exact pattern never gets one.
 - If a pattern covers several shared domains, its warning names one of them, and which one can depend on the order of the suffix list.

@@ -30,7 +30,7 @@ pub type SuffixList {
 pub data Split { subdomain: Str?, registrable: Str?, suffix: Str }
 
 pub data ListError { line_number: Int, line: Text, problem: LineProblem }
-pub type LineProblem = bad_name(HostError) | extra_words | top_level_exception
+pub type LineProblem = bad_name(HostError) | extra_words | top_level_exception | break_in_comment
 
 pub ListError is Shown {
   fn text(self) -> Text {
@@ -38,6 +38,7 @@ pub ListError is Shown {
       :bad_name(error) => "{error}"
       :extra_words => "a line can have only one rule"
       :top_level_exception => "an exception needs at least two labels"
+      :break_in_comment => "a comment has a line break that isn't LF or CR"
     }
 
     "line {@line_number} of the suffix list: {reason}"
@@ -112,11 +113,20 @@ pub fn split_lines(text: Str) -> List<Str> {
 pub fn read_line(line: Str) -> Rule? fails LineProblem {
   spec written = words_before_comment(line)
 
-  claim if written.size == 0 { succeeds and result is none }
-  claim if written.size > 1 { fails :extra_words }
-  claim if written.size == 1 {
+  claim if hides_a_line(line) {
+    fails :break_in_comment
+  } else if written.size == 0 {
+    succeeds and result is none
+  } else if written.size == 1 {
     succeeds == (Rule.parse(written[0]) returns rule and not is_top_level_exception(rule))
       and if succeeds { result == Rule.parse(written[0]) }
+  } else {
+    fails :extra_words
+  }
+
+  // Programs disagree on whether these end a line, so either reading could drop or add a rule.
+  if line.cut_text("//").1 is some(comment) and comment.chars.any(is_rare_line_break) {
+    fail :break_in_comment
   }
 
   words = line.words().list()
@@ -129,6 +139,10 @@ pub fn read_line(line: Str) -> Rule? fails LineProblem {
     }
     else => fail :extra_words
   }
+}
+
+fn is_rare_line_break(c: Char) -> Bool {
+  c is '\u{b}' | '\u{c}' | '\u{85}' | '\u{2028}' | '\u{2029}'
 }
 
 fn SuffixList.add(edit self, rule: Rule) {

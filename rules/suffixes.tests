@@ -52,10 +52,8 @@ test "a comment ends with its line, whatever the line ending" {
 }
 
 test "a list whose lines end with U+2028 isn't taken for one long comment" {
-  expect SuffixList.parse("// A list\u{2028}co.uk\u{2028}github.io\u{2028}") fails ListError {
-    line_number: 1,
-    ..,
-  }
+  list = "// A list\u{2028}co.uk\u{2028}github.io\u{2028}"
+  expect SuffixList.parse(list) fails ListError { line_number: 1, .. }
 }
 
 // Unicode's own table says where a line breaks (UAX 14).
@@ -96,6 +94,7 @@ test "a bad line fails the list, and is named" {
     ("co.uk//x", LineProblem.bad_name(:bad_character('/'))),
     ("co.uk org.uk", LineProblem.extra_words),
     ("!uk", LineProblem.top_level_exception),
+    ("co.uk // Britain\u{85}github.io", LineProblem.break_in_comment),
   )
 
   end = each("\n", "\r\n", "\r")

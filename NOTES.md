@@ -1,13 +1,16 @@
 # Notes
 
 ## Open questions about the spec
-- **Does an exception beat a wildcard that lies under it?** With `*.ck`, `!www.ck` and `*.users.www.ck`, "an exception beats a wildcard" could mean that the third rule never applies, which would give every user there the same owner. The package takes the safer reading, in suffix lists and in pattern tables: an exception beats the wildcards above it, and a longer rule under it still wins.
+- **Does an exception beat a wildcard that lies under it?** With `*.ck`, `!www.ck` and `*.users.www.ck`, "an exception beats a wildcard" could mean that the third rule never applies, which would give every user there the same owner. The package takes the safer reading, in suffix lists and in pattern tables: an exception beats the wildcards above it, and a longer rule under it still wins. That has a cost in a table: if `!ads.x.com` denies and `*.cdn.ads.x.com` allows, `i.cdn.ads.x.com` is allowed, and so is `b.a.com` if `!a.com` denies and `*.a.com` allows. The Public Suffix List's algorithm takes the other reading, in which an exception always wins.
 - **Does `*.kobe.jp` make `kobe.jp` itself a shared suffix?** The Public Suffix List's algorithm says no, and the package follows it, so `kobe.jp` is a registrable name. Some libraries, such as libpsl, say yes. A list that wants that can add the line `kobe.jp`.
 - **Are `ß` and `ς` just other cases of `ss` and `σ`?** Registries and browsers say no, so `faß.de` and `fass.de` can have different owners, and the package keeps them apart. So writing a name in capitals changes the answer where that loses a letter: `ß` to `SS`, `ς` to `Σ`, and the Turkish `ı` to `I`.
+- **Should a name that isn't a valid international name be refused?** An `xn--` label is taken as it's written, and isn't decoded. So `xn--example-.com` escapes the pattern `!example.com`, and `127.0.0.xn--1-` isn't refused as an address. Both are other names to DNS, but a program that decodes them, as Node's `domainToUnicode` does, gets `example.com` and `127.0.0.1`. Some Unicode names that browsers refuse are accepted too, such as `a⿰b.com`, or one that begins with an accent. Checking every label would stop these, but would also refuse some ASCII names that DNS allows.
+- **Should an empty suffix list be refused?** It's accepted, and makes just the top-level names shared. So if a list's file is empty or was cut short, `a.co.uk` and `b.co.uk` can get one owner, with no error.
+- **Should the pattern `*.` be refused?** A trailing dot never changes the answer, so it's `*`. A program that builds `*.{domain}` from an empty setting then matches every host, and only `warnings` says so.
 
 ## Rules that must always hold
 1. A rule for `example.com` never matches `badexample.com`. Only whole labels match.
-2. An exception beats a wildcard, and otherwise the longest suffix wins.
+2. An exception beats the wildcards above it, and otherwise the longest suffix wins.
 3. Letter case and a trailing dot never change the answer, in a host, a suffix rule or a pattern.
 4. Two people who registered different names under a shared suffix are never taken for one owner.
 5. A host gets the outcome of the closest pattern that matches it, whatever the order of the table.
@@ -20,7 +23,7 @@
 - Whitespace around a name isn't trimmed, and two trailing dots are refused.
 - Unicode names are folded as in browsers, but invisible characters are refused, even the joiners that some Persian and Sinhala names have. The `xn--` form of such a name is accepted.
 - A character that hides a dot, such as `⒈` or `︒`, is refused. The `*.` or `!` in front of a rule has to be ASCII.
-- An `xn--` label is taken as it's written, and isn't decoded. Names that only look alike are different hosts.
+- Names that only look alike are different hosts.
 - In a suffix list, an exact rule beats an exception for the same name, since its suffix is longer. An exception with no wildcard above it still makes its parent the suffix.
 - A line of a suffix list ends with LF, CR LF or a lone CR. A comment with any other line break in it (VT, FF, U+0085, U+2028 or U+2029) is refused, since it could hide rules.
 - A star can only be a rule's whole first label. A suffix list refuses a line with two rules, and an exception for a top-level name, but accepts a rule that's repeated.

@@ -65,7 +65,8 @@ A pattern gets a warning if it covers a shared suffix. That includes `*.amazonaw
 
 **Suffix lists**
 - A list has the rule of every line of its text, and no other rules. `parse` fails exactly when a line is bad, and names the first such line.
-- A host's suffix is the longest that the list's rules give, in whole labels, with an exception beating a wildcard. The order of the rules doesn't change it.
+- A list is refused if a comment has a rare line break in it, such as U+2028, which could hide a rule.
+- A host's suffix is the longest that the list's rules give, in whole labels, with an exception beating the wildcards above it. A longer rule under the exception still wins. The order of the rules doesn't change it.
 - A host's registrable name is one label longer than its suffix, and the parts of a split join up to the host's name.
 - A host inside a name that's registered under a shared suffix never shares an owner with a host outside that name.
 
@@ -84,4 +85,4 @@ The proofs cover calls that return, and rely on what Stet's own libraries claim,
 - Which reason is given for a refused name, and the wording of errors and warnings.
 - Speed.
 
-tests/model.tests compares suffixes, patterns and warnings with a slow model, on generated rules. test/uts46.py compares every Unicode character with the table in Python's `idna` package, and is skipped if that's missing or has another version of Unicode. test/large.stet runs 400,000 rules, 200,000 patterns and names of several megabytes.
+tests/model.tests compares suffixes, patterns and warnings with a slow model, on generated rules. test/uts46.py compares every Unicode character with the table in Python's `idna` package, and is skipped if that's missing or has another version of Unicode. tests/long_names.tests tries each call with rules and hosts of a megabyte, and test/large.stet runs 400,000 rules, 200,000 patterns and names of several megabytes.

@@ -1,4 +1,4 @@
-import extra/ucd/breaks
+import unicode
 
 fn suffix_of(list: Str, name: Str) -> Text {
   host = Host.parse(name)
@@ -56,14 +56,12 @@ test "a list whose lines end with U+2028 isn't taken for one long comment" {
   expect SuffixList.parse(list) fails ListError { line_number: 1, .. }
 }
 
-// Unicode's own table says where a line breaks (UAX 14).
+// The line breaks are all of Unicode's white space but the tab and the spaces.
 test "a rule after any line break is kept or refused, and no other character ends a comment" {
   host = Host.parse("example.co.uk")
   for code in 0..0x1_0000 {
     c = Char.of(u32(code)) else continue
-    is_break = breaks.line_segments("a{c}b").count() > 1
-      and breaks.line_segments("a{c}b").first()?.break_kind == :mandatory
-
+    is_break = c.is_space() and c != '\t' and unicode.category(c) != :space_separator
     list = SuffixList.parse("// A list{c}co.uk") catch _ {
       expect is_break
       continue

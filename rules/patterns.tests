@@ -34,10 +34,28 @@ test "an exception takes a name and those under it out of a wildcard" {
   expect winner(patterns, "uploads.example.com") == "*.example.com"
 }
 
-test "a narrower pattern still applies inside an exception" {
+test "an exception beats the wildcard for its own domain" {
+  patterns = each("!a.com *.a.com", "*.a.com !a.com")
+  expect winner(patterns, each("a.com", "b.a.com", "B.A.com.", "c.b.a.com")) == "!a.com"
+  expect winner(patterns, "ba.com") is none
+}
+
+test "only an exact pattern or a longer exception wins inside an exception" {
+  patterns = "* !ads.x.com *.cdn.ads.x.com ok.ads.x.com !img.ads.x.com"
+  expect winner(patterns, each("i.cdn.ads.x.com", "a.ok.ads.x.com")) == "!ads.x.com"
+  expect winner(patterns, "ok.ads.x.com") == "ok.ads.x.com"
+  expect winner(patterns, "a.img.ads.x.com") == "!img.ads.x.com"
+  expect winner(patterns, "badads.x.com") == "*"
+}
+
+test "an exact pattern beats the exception for its name, and wildcards get what's left" {
   expect winner("!a.com a.com", "a.com") == "a.com"
-  expect winner("!a.com *.a.com", "a.com") == "!a.com"
-  expect winner("!a.com *.a.com", "b.a.com") == "*.a.com"
+
+  patterns = "*.com *.a.com !b.a.com b.a.com"
+  expect winner(patterns, "b.a.com") == "b.a.com"
+  expect winner(patterns, "c.b.a.com") == "!b.a.com"
+  expect winner(patterns, "c.a.com") == "*.a.com"
+  expect winner(patterns, "a.com") == "*.com"
 }
 
 expect winner("", "example.com") is none

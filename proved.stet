@@ -63,6 +63,14 @@ pub proof fn table_order_is_ignored(a: PatternTable<Int>, b: PatternTable<Int>, 
   claim a.closest(host)?.outcome == b.closest(host)?.outcome
 }
 
+// No wildcard can let in a host that an exception keeps out, wherever the two are in the table.
+pub proof fn excepted_host_gets_no_wildcard(patterns: PatternTable<Int>, at: Size, host: Host) {
+  require at < patterns.entries.size and patterns.entries[at].pattern.kind == :exception
+  require is_within(host.text, patterns.entries[at].pattern.domain)
+
+  claim patterns.closest(host) is some(chosen) and chosen.pattern.kind != :wildcard
+}
+
 // If a pattern gets no warning, any two hosts that it matches share an owner.
 pub proof fn no_warning_means_one_owner(
   patterns: PatternTable<Int>,

@@ -126,9 +126,12 @@ pub spec fn matches(pattern: Rule, host: Host) -> Bool {
   }
 }
 
-// Compares two patterns that match one host. An exception's domain is longer than that of any
-// wildcard above it, and so it wins. For the same domain, it's the wider of the two.
+// Compares two patterns that match one host. An exact one wins, then the longest exception, and
+// then the longest wildcard.
 pub spec fn is_closer(a: Rule, b: Rule) -> Bool {
-  a.domain.size > b.domain.size
-    or (a.domain == b.domain and a.kind != :exception and b.kind == :exception)
+  if a.kind == b.kind {
+    a.domain.size > b.domain.size
+  } else {
+    a.kind == :exact or b.kind == :wildcard
+  }
 }

@@ -82,13 +82,12 @@ test "every name is split as the model splits it" (drawn: List<ModelRule>, style
   }
 }
 
-// How closely a pattern matches: first by the labels that it pins down, counting a star as one, and
-// then by its kind.
+// How closely a pattern matches: first by its kind, and then by how many labels it has.
 fn closeness(rule: ModelRule, name: [Label]) -> (Int, Int)? {
   match rule {
-    :exact(domain) if name == domain => (domain.size, 2)
-    :exception(domain) if is_under(name, domain) => (domain.size, 1)
-    :wildcard(base) if is_under(name, base) and name.size > base.size => (base.size + 1, 0)
+    :exact(domain) if name == domain => (2, domain.size)
+    :exception(domain) if is_under(name, domain) => (1, domain.size)
+    :wildcard(base) if is_under(name, base) and name.size > base.size => (0, base.size)
     else => none
   }
 }

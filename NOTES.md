@@ -1,7 +1,6 @@
 # Notes
 
 ## Open questions about the spec
-- **Does an exception beat a wildcard that lies under it?** With `*.ck`, `!www.ck` and `*.users.www.ck`, "an exception beats a wildcard" could mean that the third rule never applies, which would give every user there the same owner. The package takes the safer reading, in suffix lists and in pattern tables: an exception beats the wildcards above it, and a longer rule under it still wins. That has a cost in a table: if `!ads.x.com` denies and `*.cdn.ads.x.com` allows, `i.cdn.ads.x.com` is allowed, and so is `b.a.com` if `!a.com` denies and `*.a.com` allows. The Public Suffix List's algorithm takes the other reading, in which an exception always wins.
 - **Does `*.kobe.jp` make `kobe.jp` itself a shared suffix?** The Public Suffix List's algorithm says no, and the package follows it, so `kobe.jp` is a registrable name. Some libraries, such as libpsl, say yes. A list that wants that can add the line `kobe.jp`.
 - **Are `ß` and `ς` just other cases of `ss` and `σ`?** Registries and browsers say no, so `faß.de` and `fass.de` can have different owners, and the package keeps them apart. So writing a name in capitals changes the answer where that loses a letter: `ß` to `SS`, `ς` to `Σ`, and the Turkish `ı` to `I`.
 - **Should a name that isn't a valid international name be refused?** An `xn--` label is taken as it's written, and isn't decoded. So `xn--example-.com` escapes the pattern `!example.com`, and `127.0.0.xn--1-` isn't refused as an address. Both are other names to DNS, but a program that decodes them, as Node's `domainToUnicode` does, gets `example.com` and `127.0.0.1`. Some Unicode names that browsers refuse are accepted too, such as `a⿰b.com`, or one that begins with an accent. Checking every label would stop these, but would also refuse some ASCII names that DNS allows.
@@ -10,12 +9,13 @@
 
 ## Rules that must always hold
 1. A rule for `example.com` never matches `badexample.com`. Only whole labels match.
-2. An exception beats the wildcards above it, and otherwise the longest suffix wins.
+2. In a suffix list, an exception beats only the wildcards above it, and otherwise the longest suffix wins. A longer rule under the exception still wins, or many owners would look like one.
 3. Letter case and a trailing dot never change the answer, in a host, a suffix rule or a pattern.
 4. Two people who registered different names under a shared suffix are never taken for one owner.
-5. A host gets the outcome of the closest pattern that matches it, whatever the order of the table.
+5. A host gets the outcome of the closest pattern that matches it, whatever the order of the table. That's an exact one, failing that the longest exception, and failing that the longest wildcard.
 6. A pattern that gets no warning never matches the hosts of two owners.
 7. A suffix list that's accepted has every rule of its text, since a dropped rule makes many owners look like one.
+8. In a table, a host that an exception matches never gets a wildcard's outcome, whatever the order of the table.
 
 ## Other rules
 - A label may hold underscores, and may begin or end with a hyphen.

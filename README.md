@@ -51,7 +51,11 @@ A suffix list has the format of the Public Suffix List, with one rule on each li
 | `!b.a.com` | b.a.com has one owner, despite the wildcard | Matches b.a.com and every name under it |
 | `*` | Each top-level name is a shared suffix, even without this rule | Matches every name |
 
-An exception beats the wildcards above it, and otherwise the longest suffix wins. For patterns with the same domain, an exact one or a wildcard is closer than an exception. The order of the rules never changes a suffix or an outcome.
+In a suffix list, an exception beats the wildcards above it, and otherwise the longest suffix wins.
+
+In a pattern table, an exact pattern wins. Failing that, the longest exception wins, and failing that, the longest wildcard. So a wildcard at or under an exception's domain never wins: with `!ads.x.com` in the table, `*.cdn.ads.x.com` has no effect. To open part of that domain again, add a longer exception, such as `!cdn.ads.x.com`, or an exact pattern, with the outcome that you want.
+
+The order of the rules never changes a suffix or an outcome.
 
 A pattern gets a warning if it covers a shared suffix. That includes `*.amazonaws.com` when the list only has `s3.amazonaws.com`.
 
@@ -71,7 +75,8 @@ A pattern gets a warning if it covers a shared suffix. That includes `*.amazonaw
 - A host inside a name that's registered under a shared suffix never shares an owner with a host outside that name.
 
 **Pattern tables**
-- `closest` finds a pattern exactly when one matches, and that pattern is closer than every other match. The order of the table doesn't change the outcome.
+- `closest` finds a pattern exactly when one matches, and that's the exact one, or else the longest exception, or else the longest wildcard. The order of the table doesn't change the outcome.
+- A host that an exception matches never gets a wildcard's outcome.
 - `add` stores the pattern and its outcome. If the pattern is bad or is there already, it fails and changes nothing.
 - If a pattern gets no warning, any two different hosts that it matches share an owner.
 - Each warning names a domain that its pattern covers, and under which the list says that unrelated owners have names. Warnings come in the table's order, and no pattern gets two.

@@ -72,7 +72,8 @@ pub fn PatternTable.add(edit self, pattern: Str, take outcome: Outcome) fails Pa
   @entries.push(Entry { pattern: rule, outcome })
 }
 
-// Returns the entry whose pattern matches a host most closely, or none if no pattern matches.
+// Returns the entry whose pattern matches a host most closely, or none if no pattern matches. An
+// exact pattern wins, then the longest exception, and then the longest wildcard.
 pub fn PatternTable.closest(self, host: Host) -> read Entry<Outcome>? {
   from self
 
@@ -89,23 +90,38 @@ pub fn PatternTable.closest(self, host: Host) -> read Entry<Outcome>? {
 
   if @positions.get(:exact, host.text) is some(i) { return @entries[i] }
 
-  var rest: Str = host.text
+  // The first wildcard that's found is the longest, but an exception further up still beats it.
+  var rest: Str = host.text, wildcard: Size? = none
   while rest != "" {
     decreases rest.size
     invariant every entry in @entries {
-      if matches(entry.pattern, host) {
-        entry.pattern.domain.size < rest.size
-          or (entry.pattern.domain == rest and entry.pattern.kind == :exception)
+      if matches(entry.pattern, host) and entry.pattern.kind == :exception {
+        entry.pattern.domain.size <= rest.size
+      }
+    }
+
+    invariant if wildcard is some(i) {
+      i < @entries.size
+        and @entries[i].pattern.kind == :wildcard
+        and matches(@entries[i].pattern, host)
+    }
+
+    invariant every at, entry in @entries {
+      if matches(entry.pattern, host) and entry.pattern.kind == :wildcard {
+        match wildcard {
+          some(i) => at == i or is_closer(@entries[i].pattern, entry.pattern)
+          none => entry.pattern.domain.size < rest.size
+        }
       }
     }
 
     proof parent_skips_nothing(host.text, rest)
     if @positions.get(:exception, rest) is some(i) { return @entries[i] }
     rest = parent(rest)
-    if @positions.get(:wildcard, rest) is some(i) { return @entries[i] }
+    if wildcard is none { wildcard = @positions.get(:wildcard, rest) }
   }
 
-  none
+  @entries[try wildcard]
 }
 
 // Returns a warning for each pattern that spans many owners, in the table's order. It does so even
@@ -126,8 +142,7 @@ pub spec fn matches(pattern: Rule, host: Host) -> Bool {
   }
 }
 
-// Compares two patterns that match one host. An exact one wins, then the longest exception, and
-// then the longest wildcard.
+// Compares two patterns that match one host: first by kind, and then by length.
 pub spec fn is_closer(a: Rule, b: Rule) -> Bool {
   if a.kind == b.kind {
     a.domain.size > b.domain.size

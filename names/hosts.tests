@@ -35,6 +35,26 @@ test "a name that ends in a number is refused, whatever comes before it" {
   expect Host.parse("{each("", "example.", "bücher.de.")}{number}") fails :ip_address
 }
 
+// A program that decodes these gets example.com, 127.0.0.1 or an empty label.
+test "a name that's disguised as an international one is refused" {
+  spelling = each(
+    "xn--example-.com",
+    "XN--Example-.com.",
+    "127.0.0.xn--1-",
+    "a.xn--.com",
+    "xn--example-.bücher.de",
+    "ｘｎ－－example－.com",
+  )
+
+  expect normal_form(spelling) is none
+}
+
+test "other labels with xn-- or a final hyphen are accepted" {
+  name = each("xn--bcher-kva.de", "xn--a.com", "example-.com", "axn--b-.com")
+  expect Host.parse(name).text == name
+  expect Host.parse("bücher-.de").text == "xn--bcher--3ya.de"
+}
+
 test "each refusal has a message" {
   expect "{HostError.bad_character('/')}" == "a host name can't contain U+002F"
   expect "{HostError.empty}" == "the host name is empty"

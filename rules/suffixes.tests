@@ -105,6 +105,12 @@ test "a bad line fails the list, and is named" {
   expect false
 }
 
+expect SuffixList.parse("com\nxn--example-.com") fails ListError {
+  line_number: 2,
+  problem: :bad_name(_),
+  ..,
+}
+
 test "a name is split into its parts" {
   list = SuffixList.parse("co.uk")
   deep = Host.parse("a.b.example.co.uk")

@@ -9,6 +9,7 @@ import ./idna
 // in its "xn--" form.
 pub type Host { pub readonly text: Text }
   claim is_normal(@text) and not has_numeric_end(@text)
+  claim not is_disguised(@text)
 
 pub Host is Equal
 
@@ -111,7 +112,16 @@ spec fn is_number(label: [u8]) -> Bool {
     or (label.starts_with("0x") and every byte in label[2..] { byte is '0'..='9' | 'a'..='f' })
 }
 
-spec fn is_acceptable(name: Str) -> Bool { is_normal(name) and not has_numeric_end(name) }
+// Whether some label begins with "xn--" and ends with a hyphen, as "xn--" itself does.
+pub spec fn is_disguised(name: [u8]) -> Bool {
+  any label in name.parts('.') {
+    label.size >= 4 and label[..4] == "xn--" and label.last() == '-'
+  }
+}
+
+spec fn is_acceptable(name: Str) -> Bool {
+  is_normal(name) and not has_numeric_end(name) and not is_disguised(name)
+}
 
 spec fn without_final_dot(name: Str) -> Str {
   if name.ends_with(".") { name[..name.size - 1] } else { name }

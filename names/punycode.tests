@@ -60,6 +60,13 @@ test "a label can be decoded again, so no two have the same encoding" (chars: Li
   expect decode(encode(label)) == chars
 }
 
+// So refusing such labels loses no Unicode name, and stops every other spelling of an ASCII one.
+test "an encoding ends with a hyphen just if its label is ASCII" (chars: List<Char>) {
+  var label = each("a", "-", "ü")
+  for c in chars { label.push_char(c) }
+  expect encode(label).ends_with("-") == label.is_ascii()
+}
+
 // Generated labels are short, and only reach the lowest levels of the encoder's tree.
 test "so can a long one" {
   var label = ""

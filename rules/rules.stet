@@ -2,7 +2,7 @@
 
 must only panic explicitly
 
-import ../names/hosts { Host, HostError, is_normal }
+import ../names/hosts { Host, HostError, is_disguised, is_normal }
 import ../names/idna { is_dot, trim_final_dot }
 
 // Written as example.com, *.example.com and !example.com.
@@ -12,6 +12,7 @@ pub type Kind = exact | wildcard | exception
 // root, whose name is empty.
 pub type Rule { pub readonly kind: Kind, pub readonly domain: Text }
   claim is_normal(@domain) or (@kind == :wildcard and @domain == "")
+  claim not is_disguised(@domain)
 
 pub Rule is Equal
 

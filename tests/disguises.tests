@@ -1,0 +1,29 @@
+// Punycode spells an ASCII label as itself and a hyphen. So "xn--" and that spelling is the label
+// in disguise, which must be refused wherever a name can be written.
+import hostrules { Host, ListError, PatternError, PatternTable, SuffixList }
+
+table Piece | text: Str {
+  letter    | "a"
+  capital   | "B"
+  wide      | "ｃ"
+  digit     | "1"
+  hyphen    | "-"
+  prefix    | "xn--"
+}
+
+test "no ASCII label gets in under a disguise, however it's spelled" (pieces: List<Piece>) {
+  label =
+    each("xn--", "XN--", "ｘＮ－﹣") + pieces.map(piece => piece.text).join("") + each("-", "－")
+  name = each("", "a.", "xn--a.", "ü。") + label + each("", ".", ".com", "｡ü.de")
+  expect Host.parse(name) fails _
+
+  rule = each("", "*.", "!") + name
+  expect SuffixList.parse("com\n{rule}") fails ListError {
+    line_number: 2,
+    problem: :bad_name(_),
+    ..,
+  }
+
+  var patterns = PatternTable<()>.new()
+  expect patterns.add(rule, ()) fails PatternError { problem: :bad_name(_), .. }
+}

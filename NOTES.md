@@ -3,7 +3,6 @@
 ## Open questions about the spec
 - **Does `*.kobe.jp` make `kobe.jp` itself a shared suffix?** The Public Suffix List's algorithm says no, and the package follows it, so `kobe.jp` is a registrable name. Some libraries, such as libpsl, say yes. A list that wants that can add the line `kobe.jp`.
 - **Are `ß` and `ς` just other cases of `ss` and `σ`?** Registries and browsers say no, so `faß.de` and `fass.de` can have different owners, and the package keeps them apart. So writing a name in capitals changes the answer where that loses a letter: `ß` to `SS`, `ς` to `Σ`, and the Turkish `ı` to `I`.
-- **Should a name that isn't a valid international name be refused?** An `xn--` label is taken as it's written, and isn't decoded. So `xn--example-.com` escapes the pattern `!example.com`, and `127.0.0.xn--1-` isn't refused as an address. Both are other names to DNS, but a program that decodes them, as Node's `domainToUnicode` does, gets `example.com` and `127.0.0.1`. Some Unicode names that browsers refuse are accepted too, such as `a⿰b.com`, or one that begins with an accent. Checking every label would stop these, but would also refuse some ASCII names that DNS allows.
 - **Should an empty suffix list be refused?** It's accepted, and makes just the top-level names shared. So if a list's file is empty or was cut short, `a.co.uk` and `b.co.uk` can get one owner, with no error.
 - **Should the pattern `*.` be refused?** A trailing dot never changes the answer, so it's `*`. A program that builds `*.{domain}` from an empty setting then matches every host, and only `warnings` says so.
 
@@ -16,9 +15,10 @@
 6. A pattern that gets no warning never matches the hosts of two owners.
 7. A suffix list that's accepted has every rule of its text, since a dropped rule makes many owners look like one.
 8. In a table, a host that an exception matches never gets a wildcard's outcome, whatever the order of the table.
+9. No accepted host, rule or pattern has an `xn--` label that ends with a hyphen, however it was spelled.
 
 ## Other rules
-- A label may hold underscores, and may begin or end with a hyphen.
+- A label may hold underscores, and may begin or end with a hyphen, apart from rule 9. A name that breaks that rule and has another fault is refused for the other one.
 - Names and labels have no length limit, since the spec gives none. A name that's accepted may be too long for DNS.
 - Whitespace around a name isn't trimmed, and two trailing dots are refused.
 - Unicode names are folded as in browsers, but invisible characters are refused, even the joiners that some Persian and Sinhala names have. The `xn--` form of such a name is accepted.

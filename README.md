@@ -41,6 +41,8 @@ demo/main.stet is a whole program. Build it with `stet build demo/main.stet -o t
 
 Once a host has been allowed, connect to `host.text` and not to the spelling that you were given, since other libraries may convert a Unicode name differently.
 
+A host, a suffix rule or a pattern is refused if a label of its normal form begins with `xn--` and ends with a hyphen, as `xn--` itself does. Such a label is a disguise: a program that decodes `xn--example-.com` gets `example.com`. That's the only check on `xn--` labels. The others are taken as they're written, and aren't decoded, so an accepted name may not be a valid international one. Some Unicode names that browsers refuse are accepted too, such as `a⿰b.com`, or one that begins with an accent.
+
 ## Rules
 A suffix list has the format of the Public Suffix List, with one rule on each line and comments that begin with `//`. The package doesn't come with a list.
 
@@ -61,7 +63,9 @@ A pattern gets a warning if it covers a shared suffix. That includes `*.amazonaw
 
 ## What's proved
 **Names and rules**
-- Every `Host` is lower-case ASCII with no empty label, and its last label isn't a number. A well-formed ASCII name is refused only if it ends in a decimal or hexadecimal number.
+- Every `Host` is lower-case ASCII with no empty label, and its last label isn't a number.
+- No host, suffix rule or pattern has a label that begins with `xn--` and ends with a hyphen, however it was spelled.
+- A well-formed ASCII name is refused only if it has such a label, or ends in a decimal or hexadecimal number.
 - A rule's kind is the one that its `*.` or `!` says, and the name after that is read just as a host's is.
 - Two ASCII spellings of a host, a suffix rule or a pattern that differ only in letter case and a trailing dot give the same result, or are both refused.
 - One trailing dot makes no difference to a Unicode name or rule either, whether it's `.`, `。`, `．` or `｡`.

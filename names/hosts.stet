@@ -17,7 +17,7 @@ pub Host is Shown {
   fn text(self) -> Text { @text }
 }
 
-pub type HostError = empty | empty_label | bad_character(Char) | ip_address
+pub type HostError = empty | empty_label | bad_character(Char) | ip_address | disguised_label
 
 pub HostError is Shown {
   fn text(self) -> Text {
@@ -26,6 +26,7 @@ pub HostError is Shown {
       :empty_label => "the host name has an empty label"
       :bad_character(c) => "a host name can't contain U+{Int(c).hex(4).upper_ascii()}"
       :ip_address => "an IP address, or a name that ends in a number, isn't a host name"
+      :disguised_label => "an xn-- label can't end with a hyphen, which disguises another name"
     }
   }
 }
@@ -68,7 +69,8 @@ fn find_problem(name: Str) -> HostError? {
   }
 
   if name[0] == '.' or name[name.size - 1] == '.' or name.contains("..") { return :empty_label }
-  if ends_in_number(name) { :ip_address } else { none }
+  if ends_in_number(name) { return :ip_address }
+  if has_disguised_label(name) { :disguised_label } else { none }
 }
 
 // Underscores are in real names, such as _dmarc.example.com.
@@ -89,6 +91,16 @@ fn ends_in_number(name: Str) -> Bool {
   } else {
     last.bytes.all(byte => byte.is_digit())
   }
+}
+
+// Such a label encodes nothing but ASCII. So xn--example-.com would get past the rules for
+// example.com, and then be that name to a program that decodes it.
+fn has_disguised_label(name: Str) -> Bool {
+  claim result == is_disguised(name)
+
+  // Most names have no "xn--", and splitting them would nearly double the time of a parse.
+  name.contains("xn--")
+    and name.split('.').any(label => label.starts_with("xn--") and label.ends_with("-"))
 }
 
 // One or more labels of lower-case letters, digits, hyphens and underscores, with dots between.

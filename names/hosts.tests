@@ -46,7 +46,13 @@ test "a name that's disguised as an international one is refused" {
     "ｘｎ－－example－.com",
   )
 
-  expect normal_form(spelling) is none
+  expect Host.parse(spelling) fails :disguised_label
+}
+
+test "a disguised name that has another fault is refused for that one" {
+  expect Host.parse("xn--a-.1") fails :ip_address
+  expect Host.parse("xn--a-..com") fails :empty_label
+  expect Host.parse("xn--a-.com:443") fails :bad_character(':')
 }
 
 test "other labels with xn-- or a final hyphen are accepted" {
@@ -59,6 +65,8 @@ test "each refusal has a message" {
   expect "{HostError.bad_character('/')}" == "a host name can't contain U+002F"
   expect "{HostError.empty}" == "the host name is empty"
   expect "{HostError.empty_label}" == "the host name has an empty label"
+  expect "{HostError.disguised_label}"
+    == "an xn-- label can't end with a hyphen, which disguises another name"
 }
 
 test "a Unicode name is the same host as its ASCII form" {

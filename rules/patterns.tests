@@ -65,7 +65,11 @@ test "a bad or repeated pattern is refused, and changes nothing" {
   var patterns = table_of("*.example.com")
   expect patterns.add("*.EXAMPLE.com.", "again") fails PatternError { problem: :duplicate, .. }
   expect patterns.add("*example.com", "bad") fails PatternError { problem: :bad_name(_), .. }
-  expect patterns.add("*.xn--example-.com", "bad") fails PatternError { problem: :bad_name(_), .. }
+  expect patterns.add("*.xn--example-.com", "bad") fails PatternError {
+    problem: :bad_name(:disguised_label),
+    ..,
+  }
+
   expect patterns.entries.map(entry => entry.outcome) == ["*.example.com"]
 }
 

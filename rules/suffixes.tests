@@ -90,6 +90,7 @@ test "a bad line fails the list, and is named" {
     ("a..uk", LineProblem.bad_name(:empty_label)),
     ("a.*.uk", LineProblem.bad_name(:bad_character('*'))),
     ("co.uk//x", LineProblem.bad_name(:bad_character('/'))),
+    ("!a.xn--b-.uk", LineProblem.bad_name(:disguised_label)),
     ("co.uk org.uk", LineProblem.extra_words),
     ("!uk", LineProblem.top_level_exception),
     ("co.uk // Britain\u{85}github.io", LineProblem.break_in_comment),
@@ -107,7 +108,7 @@ test "a bad line fails the list, and is named" {
 
 expect SuffixList.parse("com\nxn--example-.com") fails ListError {
   line_number: 2,
-  problem: :bad_name(_),
+  problem: :bad_name(:disguised_label),
   ..,
 }
 

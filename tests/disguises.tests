@@ -15,15 +15,15 @@ test "no ASCII label gets in under a disguise, however it's spelled" (pieces: Li
   label =
     each("xn--", "XN--", "ｘＮ－﹣") + pieces.map(piece => piece.text).join("") + each("-", "－")
   name = each("", "a.", "xn--a.", "ü。") + label + each("", ".", ".com", "｡ü.de")
-  expect Host.parse(name) fails _
+  expect Host.parse(name) fails :disguised_label
 
   rule = each("", "*.", "!") + name
   expect SuffixList.parse("com\n{rule}") fails ListError {
     line_number: 2,
-    problem: :bad_name(_),
+    problem: :bad_name(:disguised_label),
     ..,
   }
 
   var patterns = PatternTable<()>.new()
-  expect patterns.add(rule, ()) fails PatternError { problem: :bad_name(_), .. }
+  expect patterns.add(rule, ()) fails PatternError { problem: :bad_name(:disguised_label), .. }
 }

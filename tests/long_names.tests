@@ -25,6 +25,7 @@ test "one long rule doesn't stall a host with many labels" {
 // The ways for a name to be long. Each is its unit, repeated to a megabyte.
 table Shape           | unit: Str {
   many_labels         | "a."
+  many_xn_labels      | "xn--a."
   one_label           | "a"
   many_unicode_labels | "ü.a.a.a."
   one_unicode_label   | "食狮"

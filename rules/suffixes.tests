@@ -112,6 +112,18 @@ expect SuffixList.parse("com\nxn--example-.com") fails ListError {
   ..,
 }
 
+expect SuffixList.parse(each("", "\n// comment")) fails _
+
+expect SuffixList.parse("a..b") fails ListError {
+  line_number: 1,
+  problem: :bad_name(:empty_label),
+  ..,
+}
+
+test "a list of just a star shares only the top-level names" {
+  expect SuffixList.parse("*").registrable(Host.parse("a.co.uk")) == "co.uk"
+}
+
 test "a name is split into its parts" {
   list = SuffixList.parse("co.uk")
   deep = Host.parse("a.b.example.co.uk")

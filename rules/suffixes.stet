@@ -51,6 +51,13 @@ pub ListError is Shown {
 pub fn SuffixList.parse(text: Str) -> SuffixList fails ListError {
   spec all_lines = split_lines(text)
 
+  // A list that's accepted has at least one rule.
+  claim if succeeds {
+    any kind: Kind {
+      any domain: Text { result.has_rule(kind, domain) }
+    }
+  }
+
   // The list has the rule of every line, and no others.
   claim if succeeds {
     every line in all_lines {

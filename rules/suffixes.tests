@@ -120,6 +120,24 @@ expect SuffixList.parse("a..b") fails ListError {
   ..,
 }
 
+table Filler | text: Str {
+  blank      | ""
+  spaces     | " \t"
+  comment    | "// co.uk"
+  indented   | " //"
+}
+
+test "blank lines and comments are a list only with a rule among them" (
+  before: List<Filler>,
+  after: List<Filler>,
+) {
+  end = each("\n", "\r\n", "\r")
+  head = each("", "\u{feff}") + before.map(line => line.text + end).join("")
+  tail = after.map(line => end + line.text).join("")
+  expect SuffixList.parse(head + tail) fails _
+  expect SuffixList.parse(head + each("co.uk", "*", "*.ck", "!www.ck") + tail) succeeds
+}
+
 test "a list of just a star shares only the top-level names" {
   expect SuffixList.parse("*").registrable(Host.parse("a.co.uk")) == "co.uk"
 }

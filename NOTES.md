@@ -3,7 +3,6 @@
 ## Open questions about the spec
 - **Does `*.kobe.jp` make `kobe.jp` itself a shared suffix?** The Public Suffix List's algorithm says no, and the package follows it, so `kobe.jp` is a registrable name. Some libraries, such as libpsl, say yes. A list that wants that can add the line `kobe.jp`.
 - **Are `ß` and `ς` just other cases of `ss` and `σ`?** Registries and browsers say no, so `faß.de` and `fass.de` can have different owners, and the package keeps them apart. So writing a name in capitals changes the answer where that loses a letter: `ß` to `SS`, `ς` to `Σ`, and the Turkish `ı` to `I`.
-- **Should an empty suffix list be refused?** It's accepted, and makes just the top-level names shared. So if a list's file is empty or was cut short, `a.co.uk` and `b.co.uk` can get one owner, with no error.
 - **Should the pattern `*.` be refused?** A trailing dot never changes the answer, so it's `*`. A program that builds `*.{domain}` from an empty setting then matches every host, and only `warnings` says so.
 
 ## Rules that must always hold
@@ -16,6 +15,7 @@
 7. A suffix list that's accepted has every rule of its text, since a dropped rule makes many owners look like one.
 8. In a table, a host that an exception matches never gets a wildcard's outcome, whatever the order of the table.
 9. No accepted host, rule or pattern has an `xn--` label that ends with a hyphen, however it was spelled.
+10. An accepted suffix list has at least one rule.
 
 ## Other rules
 - A label may hold underscores, and may begin or end with a hyphen, apart from rule 9. A name that breaks that rule and has another fault is refused for the other one.

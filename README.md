@@ -30,7 +30,7 @@ demo/main.stet is a whole program. Build it with `stet build demo/main.stet -o t
 | Call | What it does |
 |-|-|
 | `Host.parse(name)` | Normalizes a name: lower case, no trailing dot, and Unicode labels in their `xn--` form. It fails for anything else, such as a URL, a name with a port or an IP address. |
-| `SuffixList.parse(text)` | Reads a suffix list. It fails at the first bad line, and gives its number. |
+| `SuffixList.parse(text)` | Reads a suffix list. It fails with a `ListError` at the first bad line, and gives its number. If no line is bad and none has a rule, it fails with `EmptyList`. |
 | `suffixes.suffix(host)` | Returns the shared suffix, such as `co.uk`. |
 | `suffixes.registrable(host)` | Returns the suffix and one more label, or none if the host is itself a suffix. |
 | `suffixes.split(host)` | Returns both of those, and the subdomain in front of them. |
@@ -45,6 +45,8 @@ A host, a suffix rule or a pattern is refused if a label of its normal form begi
 
 ## Rules
 A suffix list has the format of the Public Suffix List, with one rule on each line and comments that begin with `//`. The package doesn't come with a list.
+
+A list with no rules is refused. If you want only the top-level names to be shared, write the rule `*`. A list that was cut short after some rules can't be told from a short one, and is accepted. Its missing rules make many owners look like one, so check that a download is complete.
 
 | Rule | In a suffix list | In a pattern table |
 |-|-|-|
@@ -72,7 +74,8 @@ A pattern gets a warning if it covers a shared suffix. That includes `*.amazonaw
 - Each of those four folds to a dot, and no other character folds to anything that has one. The steps that then turn the folded text into labels are only tested.
 
 **Suffix lists**
-- A list has the rule of every line of its text, and no other rules. `parse` fails exactly when a line is bad, and names the first such line.
+- A list has the rule of every line of its text, and no other rules. It has at least one.
+- `parse` fails exactly when a line is bad, and then names the first such line, or when no line has a rule.
 - A list is refused if a comment has a rare line break in it, such as U+2028, which could hide a rule.
 - A host's suffix is the longest that the list's rules give, in whole labels, with an exception beating the wildcards above it. A longer rule under the exception still wins. The order of the rules doesn't change it.
 - A host's registrable name is one label longer than its suffix, and the parts of a split join up to the host's name.

@@ -18,6 +18,7 @@ pub type RuleKind = rules.Kind
 pub type SuffixList = suffixes.SuffixList
 pub type ListError = suffixes.ListError
 pub type LineProblem = suffixes.LineProblem
+pub type EmptyList = suffixes.EmptyList
 pub type Split = suffixes.Split
 pub type PatternTable<Outcome: Owned> = patterns.PatternTable<Outcome>
 pub type Entry<Outcome: Owned> = patterns.Entry<Outcome>

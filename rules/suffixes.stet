@@ -45,10 +45,17 @@ pub ListError is Shown {
   }
 }
 
+// The text has only blank lines and comments, so no one line is at fault.
+pub data EmptyList {}
+
+pub EmptyList is Shown {
+  fn text(self) -> Text { "the suffix list has no rules" }
+}
+
 // Reads the format of the Public Suffix List, which has one rule on each line, and comments that
 // begin with //. One bad line fails the whole list, since a rule that was skipped would make many
-// owners look like one.
-pub fn SuffixList.parse(text: Str) -> SuffixList fails ListError {
+// owners look like one. So would a list with no rules, which is what a failed download leaves.
+pub fn SuffixList.parse(text: Str) -> SuffixList fails ListError | EmptyList {
   spec all_lines = split_lines(text)
 
   // A list that's accepted has at least one rule.
@@ -83,8 +90,9 @@ pub fn SuffixList.parse(text: Str) -> SuffixList fails ListError {
     every line in all_lines { not hides_a_line(line) }
   }
 
-  // It only fails for a bad line, and names the first.
-  claim if fails error {
+  // It only fails if there are no rules, or for a bad line, and then it names the first.
+  claim (fails EmptyList(_)) == every line in all_lines { read_line(line) returns none }
+  claim if fails ListError(error) {
     1 <= error.line_number <= all_lines.size
       and error.line == all_lines[error.line_number - 1]
       and (read_line(error.line) fails problem and problem == error.problem)
@@ -100,6 +108,7 @@ pub fn SuffixList.parse(text: Str) -> SuffixList fails ListError {
     if found is some(rule) { list.add(rule) }
   }
 
+  if list.shared_domains.is_empty() { fail EmptyList {} }
   list
 }
 

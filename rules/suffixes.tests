@@ -17,7 +17,7 @@ test "only whole labels match" {
   expect suffix_of("*.ck\n!www.ck", "awww.ck") == "awww.ck"
 }
 
-expect suffix_of(each("", "com", "*"), "a.b.unlisted") == "unlisted"
+expect suffix_of(each("com", "*"), "a.b.unlisted") == "unlisted"
 
 test "a wildcard stands for exactly one label" {
   expect suffix_of("*.kobe.jp", "a.b.c.kobe.jp") == "c.kobe.jp"
@@ -62,7 +62,7 @@ test "a rule after any line break is kept or refused, and no other character end
   for code in 0..0x1_0000 {
     c = Char.of(u32(code)) else continue
     is_break = c.is_space() and c != '\t' and unicode.category(c) != :space_separator
-    list = SuffixList.parse("// A list{c}co.uk") catch _ {
+    list = SuffixList.parse("// A list{c}co.uk\ncom") catch _ {
       expect is_break
       continue
     }
@@ -82,7 +82,7 @@ test "a long line keeps its rule" {
 
 test "a rule in a comment doesn't count" {
   list = each("//co.uk", "// co.uk", "\t// x co.uk", "com // co.uk")
-  expect suffix_of(list, "example.co.uk") == "uk"
+  expect suffix_of("{list}\nnet", "example.co.uk") == "uk"
 }
 
 test "a bad line fails the list, and is named" {
@@ -97,7 +97,7 @@ test "a bad line fails the list, and is named" {
   )
 
   end = each("\n", "\r\n", "\r")
-  _ = SuffixList.parse("com{end}{end}{line}{end}net") catch e {
+  _ = SuffixList.parse("com{end}{end}{line}{end}net") catch ListError(e) {
     expect e == ListError { line_number: 3, line, problem }
     expect "{e}".starts_with("line 3 of the suffix list: ")
     return
@@ -112,7 +112,8 @@ expect SuffixList.parse("com\nxn--example-.com") fails ListError {
   ..,
 }
 
-expect SuffixList.parse(each("", "\n// comment")) fails _
+expect SuffixList.parse(each("", "\n// comment")) fails EmptyList {}
+expect "{EmptyList {}}" == "the suffix list has no rules"
 
 expect SuffixList.parse("a..b") fails ListError {
   line_number: 1,
@@ -134,7 +135,7 @@ test "blank lines and comments are a list only with a rule among them" (
   end = each("\n", "\r\n", "\r")
   head = each("", "\u{feff}") + before.map(line => line.text + end).join("")
   tail = after.map(line => end + line.text).join("")
-  expect SuffixList.parse(head + tail) fails _
+  expect SuffixList.parse(head + tail) fails EmptyList {}
   expect SuffixList.parse(head + each("co.uk", "*", "*.ck", "!www.ck") + tail) succeeds
 }
 

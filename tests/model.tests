@@ -1,6 +1,6 @@
 // Compares the package, as a user sees it, with a slow model that tries every rule on a list of
 // labels. The model calls nothing of the package's.
-import hostrules { Host, ListError, PatternError, PatternTable, SuffixList }
+import hostrules { EmptyList, Host, ListError, PatternError, PatternTable, SuffixList }
 
 // With so few labels, rules often overlap. One ends with another, to catch a plain suffix test.
 type Label = a | b | ab
@@ -67,12 +67,20 @@ fn suffix_list(rules: [ModelRule], style: Style) -> SuffixList {
   SuffixList.parse(rules.map(rule => styled(rule_text(rule), style)).join("\n"))
 }
 
+// Drops the rules that a list refuses. If that leaves none, it takes a "*" to make a list.
+fn accepted_rules(drawn: [ModelRule], style: Style) -> List<ModelRule> {
+  rules = drawn.filter(rule => not is_top_level_exception(rule))
+  if not rules.is_empty() { return rules }
+  expect suffix_list(rules, style) fails EmptyList {}
+  [:wildcard([])]
+}
+
 test "every name is split as the model splits it" (drawn: List<ModelRule>, styles: (Style, Style)) {
   if drawn.any(is_top_level_exception) {
     expect suffix_list(drawn, styles.0) fails ListError { problem: :top_level_exception, .. }
   }
 
-  rules = drawn.filter(rule => not is_top_level_exception(rule))
+  rules = accepted_rules(drawn, styles.0)
   list = suffix_list(rules, styles.0)
   for name in all_names(5) {
     host = Host.parse(styled(name_text(name), styles.1))
@@ -129,7 +137,7 @@ test "the patterns that span many owners get a warning each, in the table's orde
   patterns: List<ModelRule>,
   styles: (Style, Style),
 ) {
-  rules = drawn.filter(rule => not is_top_level_exception(rule))
+  rules = accepted_rules(drawn, styles.1)
   warnings = pattern_table(patterns, styles.0).warnings(suffix_list(rules, styles.1))
 
   var expected = List<Text>()

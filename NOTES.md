@@ -1,9 +1,7 @@
 # Notes
 
 ## Open questions about the spec
-- **Does `*.kobe.jp` make `kobe.jp` itself a shared suffix?** The Public Suffix List's algorithm says no, and the package follows it, so `kobe.jp` is a registrable name. Some libraries, such as libpsl, say yes. A list that wants that can add the line `kobe.jp`.
-- **Are `ß` and `ς` just other cases of `ss` and `σ`?** Registries and browsers say no, so `faß.de` and `fass.de` can have different owners, and the package keeps them apart. So writing a name in capitals changes the answer where that loses a letter: `ß` to `SS`, `ς` to `Σ`, and the Turkish `ı` to `I`.
-- **Should the pattern `*.` be refused?** A trailing dot never changes the answer, so it's `*`. A program that builds `*.{domain}` from an empty setting then matches every host, and only `warnings` says so.
+None.
 
 ## Rules that must always hold
 1. A rule for `example.com` never matches `badexample.com`. Only whole labels match.
@@ -23,9 +21,12 @@
 - Whitespace around a name isn't trimmed, and two trailing dots are refused.
 - Unicode names are folded as in browsers, but invisible characters are refused, even the joiners that some Persian and Sinhala names have. The `xn--` form of such a name is accepted.
 - A character that hides a dot, such as `⒈` or `︒`, is refused. The `*.` or `!` in front of a rule has to be ASCII.
+- `ß`, `ς` and `ı` are letters of their own, as in browsers, so `faß.de` and `fass.de` are different hosts. Writing them as the capitals `SS`, `Σ` and `I` gives another name, which rule 3 doesn't cover.
 - Names that only look alike are different hosts.
 - In a suffix list, an exact rule beats an exception for the same name, since its suffix is longer. An exception with no wildcard above it still makes its parent the suffix.
+- `*.kobe.jp` doesn't make `kobe.jp` a suffix. A list that wants that adds the line `kobe.jp`.
 - A line of a suffix list ends with LF, CR LF or a lone CR. A comment with any other line break in it (VT, FF, U+0085, U+2028 or U+2029) is refused, since it could hide rules.
 - A star can only be a rule's whole first label. A suffix list refuses a line with two rules, and an exception for a top-level name, but accepts a rule that's repeated.
+- The pattern `*.` is `*`, so it matches every host, and gets its warning.
 - A pattern gets its warning even if closer patterns cover all but one of its owners. An exact pattern never gets one.
 - If a pattern covers several shared domains, its warning names one of them, and which one can depend on the order of the suffix list.

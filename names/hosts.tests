@@ -61,6 +61,10 @@ test "other labels with xn-- or a final hyphen are accepted" {
   expect Host.parse("bücher-.de").text == "xn--bcher--3ya.de"
 }
 
+test "so are the Unicode names that only browsers refuse" {
+  expect Host.parse(each("a⿰b.com", "\u{301}a.com")) succeeds
+}
+
 test "each refusal has a message" {
   expect "{HostError.bad_character('/')}" == "a host name can't contain U+002F"
   expect "{HostError.empty}" == "the host name is empty"

@@ -35,6 +35,14 @@ test "a longer rule still applies under an exception" {
   expect suffix_of(list, "a.ann.users.www.ck") == "ann.users.www.ck"
 }
 
+test "so a wildcard under an exception keeps its owners apart, unlike one in a table" {
+  list = SuffixList.parse("*.ck\n!www.ck\n*.users.www.ck")
+  ann = Host.parse("a.ann.users.www.ck")
+  expect list.suffix(ann) == "ann.users.www.ck"
+  expect not list.same_owner(ann, Host.parse("a.bob.users.www.ck"))
+  expect list.registrable(Host.parse("shop.www.ck")) == "www.ck"
+}
+
 expect suffix_of("*.ck\n!www.ck\nwww.ck", "a.www.ck") == "www.ck"
 expect suffix_of("!city.kobe.jp", "a.city.kobe.jp") == "kobe.jp"
 

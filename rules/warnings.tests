@@ -28,7 +28,7 @@ test "so does one with a shared suffix further down" {
   ]
 }
 
-expect warnings_for("*") == ["* spans every owner"]
+expect warnings_for(each("*", "*.")) == ["* spans every owner"]
 
 test "a pattern for one owner or one name gets none" {
   expect warnings_for("*.example.co.uk !example.com *.www.ck *.ann.s3.cloud.com *.loud.com co.uk")

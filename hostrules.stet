@@ -5,6 +5,8 @@
 
 pub module
 
+import ./destinations/destinations
+import ./destinations/ports
 import ./names/hosts
 import ./rules/patterns
 import ./rules/rules
@@ -13,6 +15,10 @@ import ./rules/warnings
 
 pub type Host = hosts.Host
 pub type HostError = hosts.HostError
+pub type Destination = destinations.Destination
+pub type DestinationError = destinations.DestinationError
+pub type Target = destinations.Target
+pub type Port = ports.Port
 pub type Rule = rules.Rule
 pub type RuleKind = rules.Kind
 pub type SuffixList = suffixes.SuffixList

@@ -98,6 +98,8 @@ test "a bad line fails the list, and is named" {
     ("a..uk", LineProblem.bad_name(:empty_label)),
     ("a.*.uk", LineProblem.bad_name(:bad_character('*'))),
     ("co.uk//x", LineProblem.bad_name(:bad_character('/'))),
+    ("a.com:443", LineProblem.bad_name(:bad_character(':'))),
+    ("10.0.0.1", LineProblem.bad_name(:ip_address)),
     ("!a.xn--b-.uk", LineProblem.bad_name(:disguised_label)),
     ("co.uk org.uk", LineProblem.extra_words),
     ("!uk", LineProblem.top_level_exception),

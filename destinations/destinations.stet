@@ -31,7 +31,13 @@ pub Destination is Shown {
   }
 }
 
-pub type DestinationError = bad_name(HostError) | bad_address | bad_port
+pub type DestinationError =
+  | bad_name(HostError)
+  | bad_address
+  | bad_port
+  | unknown_scheme
+  | user_in_url
+  | missing_brackets
 
 pub DestinationError is Shown {
   fn text(self) -> Text {
@@ -40,12 +46,42 @@ pub DestinationError is Shown {
       :bad_address =>
         "an address is four decimal numbers without leading zeros, or IPv6 without a zone"
       :bad_port => "a port is a number from 1 to 65535, without leading zeros"
+      :unknown_scheme => "a URL has to begin with http://, https://, ws:// or wss://"
+      :user_in_url => "a URL can't have a user name or an @ in front of its host"
+      :missing_brackets => "an IPv6 address in a URL needs brackets"
     }
   }
 }
 
-// Accepts a name or an IP address, with an optional port.
+table Scheme | default_port: Port {
+  http       | 80
+  https      | 443
+  ws         | 80
+  wss        | 443
+}
+
+// A URL's authority is its host and port, which end at the first of these.
+const authority_ends = ascii_set("/?#")
+
+// Accepts a name or an IP address, with an optional port, or a URL. A URL always gives a port.
 pub fn Destination.parse(spelling: Str) -> Destination fails DestinationError {
+  (front, back) = spelling.cut(':')
+  rest = back?.strip_prefix("//") else return parse_authority(spelling)
+  parse_url(Scheme.from_name(front.lower_ascii()) else fail :unknown_scheme, rest)
+}
+
+// Reads what follows "://". Programs disagree on which host a URL names if its authority has an @,
+// a \, a % or whitespace. Those are all refused, since no name, address or port can have one.
+fn parse_url(scheme: Scheme, rest: Str) -> Destination fails DestinationError {
+  authority = rest[..rest.find_in(authority_ends) else rest.size]
+  if authority.has('@') { fail :user_in_url }
+  written = parse_authority(authority)
+  if written.port is not none { return written }
+  if authority.has(':') and not authority.starts_with("[") { fail :missing_brackets }
+  Destination { ..written, port: scheme.default_port }
+}
+
+fn parse_authority(spelling: Str) -> Destination fails DestinationError {
   (front, back) = cut_port(spelling)
   target = parse_target(front)
   digits = back else return Destination { target, port: none }

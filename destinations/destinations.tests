@@ -84,6 +84,64 @@ test "anything else is refused as a name is" {
   expect Destination.parse("xn--example-.com:443") fails :bad_name(:disguised_label)
 }
 
+test "a URL gives its host, and its port or the scheme's" {
+  (url, expected) = each(
+    ("HTTPS://WWW.Example.com./a b?q=@x", "www.example.com:443"),
+    ("ws://Bücher.de:8080#x", "xn--bcher-kva.de:8080"),
+    ("http://good.com#@evil.com", "good.com:80"),
+    ("http://[::FFFF:a00:1]/", "10.0.0.1:80"),
+    ("wSs://10.0.0.1.", "10.0.0.1:443"),
+    ("ws://[::1]?:81", "[::1]:80"),
+    ("https://[::1]:80", "[::1]:80"),
+  )
+
+  expect normal_form(url) == expected
+}
+
+test "the rest of a URL is ignored" (rest: Text) {
+  expect normal_form("https://a.com{each("/", "?", "#")}{rest}") == "a.com:443"
+}
+
+test "a URL that could be read as another host is refused" {
+  expect Destination.parse(
+    each("https://good.com@evil.com/", "ws://good.com:80@evil.com", "http://@a.com")
+  ) fails :user_in_url
+  expect Destination.parse(`https://good.com\.evil.com/`) fails :bad_name(:bad_character('\\'))
+  expect Destination.parse("http://%61.com/") fails :bad_name(:bad_character('%'))
+  expect Destination.parse("http://good.com\u{ff0f}.evil.com") fails :bad_name(:bad_character('/'))
+  expect Destination.parse(each("https:///a.com", "http://")) fails :bad_name(:empty)
+  expect Destination.parse("https://xn--example-.com/") fails :bad_name(:disguised_label)
+  expect Destination.parse(each("http://127.1/", "http://2130706433/")) fails :bad_address
+  expect Destination.parse(
+    each("http://::1/", "http://::1:80", "ws://::ffff:10.0.0.1")
+  ) fails :missing_brackets
+  expect Destination.parse(each("http://a.com:/", "http:/a.com", `http:\\a.com`)) fails :bad_port
+  expect Destination.parse(
+    each("ftp://a.com/", "://a.com", " http://a.com", "httpſ://a.com")
+  ) fails :unknown_scheme
+}
+
+test "those characters are refused anywhere in a URL's host and port" {
+  authority = each("a.com:80", "10.0.0.1:80", "[::1]:80")
+  c = each('@', '\\', '%', ' ', '\t', '\r', '\n', '\u{c}', '\u{85}', '\u{a0}', '\u{3000}')
+  for at in 0..=authority.size {
+    expect Destination.parse("http://{authority[..at]}{c}{authority[at..]}/") fails _
+  }
+}
+
+test "each refusal has a message" {
+  expect "{DestinationError.bad_name(:empty)}" == "the host name is empty"
+  expect "{DestinationError.bad_address}"
+    == "an address is four decimal numbers without leading zeros, or IPv6 without a zone"
+  expect "{DestinationError.bad_port}"
+    == "a port is a number from 1 to 65535, without leading zeros"
+  expect "{DestinationError.unknown_scheme}"
+    == "a URL has to begin with http://, https://, ws:// or wss://"
+  expect "{DestinationError.user_in_url}"
+    == "a URL can't have a user name or an @ in front of its host"
+  expect "{DestinationError.missing_brackets}" == "an IPv6 address in a URL needs brackets"
+}
+
 // With so few values, runs of zeros and mapped addresses are common.
 table Group | value: u64 {
   zero      | 0

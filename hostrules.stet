@@ -8,7 +8,7 @@ pub module
 import ./destinations/destinations
 import ./destinations/ports
 import ./names/hosts
-import ./rules/patterns
+import ./rules/tables
 import ./rules/rules
 import ./rules/suffixes
 import ./rules/warnings
@@ -26,8 +26,8 @@ pub type ListError = suffixes.ListError
 pub type LineProblem = suffixes.LineProblem
 pub type EmptyList = suffixes.EmptyList
 pub type Split = suffixes.Split
-pub type PatternTable<Outcome: Owned> = patterns.PatternTable<Outcome>
-pub type Entry<Outcome: Owned> = patterns.Entry<Outcome>
-pub type PatternError = patterns.PatternError
-pub type PatternProblem = patterns.PatternProblem
+pub type PatternTable<Outcome: Owned> = tables.PatternTable<Outcome>
+pub type Entry<Outcome: Owned> = tables.Entry<Outcome>
+pub type PatternError = tables.PatternError
+pub type PatternProblem = tables.PatternProblem
 pub type Warning = warnings.Warning

@@ -2,7 +2,7 @@
 import ./names/domains { is_within, parent }
 import ./names/hosts { Host }
 import ./names/idna { ends_with_dot, is_dot }
-import ./rules/patterns { PatternTable, matches }
+import ./rules/tables { PatternTable, matches }
 import ./rules/rules { Kind, Rule, mark_size }
 import ./rules/suffixes { SuffixList, read_line, split_lines }
 import ./rules/warnings { Warning, is_justified, is_narrow }

@@ -1,4 +1,4 @@
-import ./patterns { PatternTable }
+import ./tables { PatternTable }
 
 const list = "co.uk\n*.ck\n!www.ck\ns3.cloud.com\n*.compute.host.net\n!city.kobe.jp"
 

@@ -8,10 +8,17 @@ pub module
 import ./destinations/destinations
 import ./destinations/ports
 import ./names/hosts
-import ./rules/tables
+import ./rules/patterns
 import ./rules/rules
 import ./rules/suffixes
+import ./rules/tables
 import ./rules/warnings
+
+pub type PortRange = ports.PortRange
+
+pub type HostPart = patterns.HostPart
+
+pub type Pattern = patterns.Pattern
 
 pub type Host = hosts.Host
 pub type HostError = hosts.HostError
@@ -28,6 +35,6 @@ pub type EmptyList = suffixes.EmptyList
 pub type Split = suffixes.Split
 pub type PatternTable<Outcome: Owned> = tables.PatternTable<Outcome>
 pub type Entry<Outcome: Owned> = tables.Entry<Outcome>
-pub type PatternError = tables.PatternError
-pub type PatternProblem = tables.PatternProblem
+pub type PatternError = patterns.PatternError
+pub type PatternProblem = patterns.PatternProblem
 pub type Warning = warnings.Warning

@@ -1,8 +1,17 @@
-// Reads ports.
+// Ports, and ranges of them.
 
 must only panic explicitly
 
 pub type Port = Int where 1 <= it <= 65_535
+
+// It includes both ends.
+pub data PortRange { first: Port, last: Port } where first <= last
+
+pub PortRange is Shown {
+  fn text(self) -> Text {
+    if @first == @last { "{@first}" } else { "{@first}-{@last}" }
+  }
+}
 
 // Splits off what follows the colon that begins a port. Without brackets, all the colons of an IPv6
 // address are its own, so ::1:80 has no port.

@@ -3,7 +3,8 @@
 must only panic explicitly
 
 import ../names/domains { is_within, parent, parent_skips_nothing }
-import ../names/hosts { Host, HostError }
+import ../names/hosts { Host }
+import ./patterns { PatternError }
 import ./rules { Kind, Rule, RuleMap }
 import ./suffixes { SuffixList }
 import ./warnings { Warning, find_warnings, is_justified, is_narrow }
@@ -32,18 +33,6 @@ pub type PatternTable<Outcome: Owned> {
       }
     }
   }
-
-pub data PatternError { pattern: Text, problem: PatternProblem }
-pub type PatternProblem = bad_name(HostError) | duplicate
-
-pub PatternError is Shown {
-  fn text(self) -> Text {
-    match @problem {
-      :bad_name(error) => "bad pattern {@pattern}: {error}"
-      :duplicate => "the table already has the pattern {@pattern}"
-    }
-  }
-}
 
 pub fn PatternTable.new() -> PatternTable<Outcome> {
   claim result.entries.is_empty()

@@ -1,0 +1,63 @@
+fn normal_form(spelling: Str) -> Text { "{Pattern.parse(spelling)}" }
+
+test "a pattern prints in its normal form, which reads back" {
+  (spelling, expected) = each(
+    ("*.:25", "*:25"),
+    ("!A.com.:8000-8099", "!a.com:8000-8099"),
+    ("*.Bücher.de:80-80", "*.xn--bcher-kva.de:80"),
+    ("a.com:1-65535", "a.com:1-65535"),
+    ("10.0.0.0./8:443", "10.0.0.0/8:443"),
+    ("10.1.2.3/32", "10.1.2.3"),
+    ("::ffff:10.0.0.0/104", "10.0.0.0/8"),
+    ("[::ffff:10.1.2.3]/128:22", "10.1.2.3:22"),
+    ("::ffff:0:0/96", "0.0.0.0/0"),
+    ("::fffe:0:0/95", "[::fffe:0:0]/95"),
+    ("[2001:0DB8:0::]/32:443", "[2001:db8::]/32:443"),
+    ("::/0", "[::]/0"),
+    ("::1/128", "[::1]"),
+    ("::1:80", "[::1:80]"),
+  )
+
+  expect normal_form(spelling) == expected
+  expect Pattern.parse(expected) == Pattern.parse(spelling)
+}
+
+fn problem_with(spelling: Str) -> PatternProblem? {
+  _ = Pattern.parse(spelling) catch e { return e.problem }
+  none
+}
+
+test "a bad range of ports is refused" {
+  range = each("", "0", "0-80", "080", "80-090", "80-65536", "80-", "-80", "1-2-3", "80,81", "*")
+  expect problem_with("a.com:{range}") == :bad_port
+  expect problem_with("a.com:90-80") == :backward_range
+}
+
+test "a bad network is refused" {
+  length = each("", "33", "08", "00", "+8", "8.", "8/8", "255.0.0.0", "18446744073709551624")
+  expect problem_with("10.0.0.0/{length}") == :bad_prefix_length
+  expect problem_with(each("::/129", "2001:db8::/32:443")) == :bad_prefix_length
+}
+
+expect problem_with(each("10.1.2.3/8", "::1/127", "::ffff:10.0.0.0/8", "::ffff:0:0/95"))
+  == :bits_after_prefix
+
+test "what isn't an address or a network has to be a rule" {
+  expect problem_with(each("!10.0.0.1", "*.10.0.0.1", "127.1")) == :bad_name(:ip_address)
+  expect problem_with(each("!10.0.0.0/8", "a.com/8", "10/8")) == :bad_name(:bad_character('/'))
+  expect problem_with(each("[2001:db8::/32]", "[10.0.0.1]", "[fe80::1%eth0]"))
+    == :bad_name(:bad_character('['))
+  expect problem_with("https://a.com") == :url
+}
+
+fn message_for(spelling: Str) -> Text {
+  normal_form(spelling) catch e { "{e}" }
+}
+
+test message_for {
+  "ws://a" => "bad pattern ws://a: a pattern can't be a URL"
+  "a:0"    => "bad pattern a:0: a port is a number from 1 to 65535, without leading zeros"
+  "a:2-1"  => "bad pattern a:2-1: the range of ports goes backward"
+  "::/00"  => "bad pattern ::/00: a prefix length is a number up to 32, or 128 for IPv6, without leading zeros"
+  "::1/8"  => "bad pattern ::1/8: the address has bits set after the prefix"
+}

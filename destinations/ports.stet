@@ -13,6 +13,15 @@ pub PortRange is Shown {
   }
 }
 
+pub fn PortRange.size(self) -> Int { @last - @first + 1 }
+
+pub fn PortRange.has(self, port: Port) -> Bool { @first <= port <= @last }
+
+// Whether two ranges overlap while neither contains the other.
+pub fn PortRange.crosses(self, other: PortRange) -> Bool {
+  @first < other.first <= @last < other.last or other.first < @first <= other.last < @last
+}
+
 // Splits off what follows the colon that begins a port. Without brackets, all the colons of an IPv6
 // address are its own, so ::1:80 has no port.
 pub fn cut_port(text: Str) -> (Str, Str?) {
@@ -28,4 +37,27 @@ pub fn parse_port(digits: Str) -> Port? { Port.of(try parse_decimal(digits)) }
 pub fn parse_decimal(digits: Str) -> Int? {
   if digits.size > 1 and digits[0] == '0' { return none }
   digits.bytes.parse_digits(10)
+}
+
+// Having no range allows any port, or none.
+pub spec fn allows(ports: PortRange?, port: Port?) -> Bool {
+  range = ports else return true
+  port is some(number) and range.first <= number <= range.last
+}
+
+// Any range is narrower than having none.
+pub spec fn is_narrower(a: PortRange?, b: PortRange?) -> Bool {
+  range = a else return false
+  other = b else return true
+  range.last - range.first < other.last - other.first
+}
+
+// Whether they're the same, or have a port in common while neither contains the other.
+pub spec fn clashes(a: PortRange?, b: PortRange?) -> Bool {
+  (some(x), some(y)) = (a, b) else return a == b
+  x == y or (max(x.first, y.first) <= min(x.last, y.last) and not is_inside(x, y) and not is_inside(y, x))
+}
+
+spec fn is_inside(inner: PortRange, outer: PortRange) -> Bool {
+  outer.first <= inner.first and inner.last <= outer.last
 }

@@ -1,0 +1,67 @@
+// Chooses by port among the patterns that have one host part.
+
+must only panic explicitly
+
+import ../destinations/ports { Port, PortRange, allows, clashes, is_narrower }
+
+// A pattern's ports, and its position in the table.
+pub data Slot { ports: PortRange?, position: Size }
+
+// Most host parts have only a pattern without ports, which is kept apart so that it needs no list.
+pub type PortMap { without_ports: Size?, ranges: List<(PortRange, Size)> }
+
+pub fn PortMap.new() -> PortMap {
+  claim every slot: Slot { not result.holds(slot) }
+
+  PortMap { without_ports: none, ranges: [] }
+}
+
+pub fn PortMap.add(edit self, slot: Slot) {
+  proved require every other: Slot { not (@holds(other) and other.ports == slot.ports) }
+
+  claim every other: Slot { @holds(other) == ((old self).holds(other) or other == slot) }
+
+  match slot.ports {
+    some(range) => @ranges.push((range, slot.position))
+    none => @without_ports = slot.position
+  }
+}
+
+// Finds the narrowest range that has the port, or else the pattern without ports.
+pub fn PortMap.narrowest(self, port: Port?) -> Slot? {
+  claim if result is some(chosen) { @holds(chosen) and allows(chosen.ports, port) }
+  claim every slot: Slot {
+    if @holds(slot) and allows(slot.ports, port) {
+      result is some(chosen) and not is_narrower(slot.ports, chosen.ports)
+    }
+  }
+
+  var best = @without_ports.map(position => Slot { ports: none, position })
+  number = port else return best
+  for (range, position) in @ranges {
+    if not range.has(number) { continue }
+    if best?.ports is some(other) and other.size() <= range.size() { continue }
+    best = Slot { ports: range, position }
+  }
+
+  best
+}
+
+// Finds the first pattern that can't be in a table beside one with these ports.
+pub fn PortMap.find_clash(self, ports: PortRange?) -> Slot? {
+  claim match result {
+    some(found) => @holds(found) and clashes(found.ports, ports)
+    none => every slot: Slot { not (@holds(slot) and clashes(slot.ports, ports)) }
+  }
+
+  range = ports else return Slot { ports: none, position: try @without_ports }
+  (other, position) = try @ranges.first_where(((held, _)) => held == range or held.crosses(range))
+  Slot { ports: other, position }
+}
+
+pub spec fn PortMap.holds(self, slot: Slot) -> Bool {
+  match slot.ports {
+    some(range) => @ranges.has((range, slot.position))
+    none => @without_ports == slot.position
+  }
+}

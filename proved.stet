@@ -1,11 +1,14 @@
 // Laws that span several calls. This file is only here for its proofs, and users can't import it.
+import ./destinations/destinations { Destination }
+import ./destinations/ports { Port, allows }
 import ./names/domains { is_within, parent }
 import ./names/hosts { Host }
 import ./names/idna { ends_with_dot, is_dot }
-import ./rules/tables { PatternTable, matches }
+import ./rules/patterns { matches, matches_name }
 import ./rules/rules { Kind, Rule, mark_size }
 import ./rules/suffixes { SuffixList, read_line, split_lines }
-import ./rules/warnings { Warning, is_justified, is_narrow }
+import ./rules/tables { PatternTable }
+import ./rules/warnings { Warning, is_justified, is_narrow, is_narrow_rule }
 
 // Whoever registers a name under a shared suffix shares an owner with no host outside that name.
 pub proof fn neighbors_are_strangers(
@@ -55,20 +58,56 @@ pub proof fn list_order_is_ignored(a: SuffixList, b: SuffixList, host: Host) {
   claim a.suffix(host) == b.suffix(host)
 }
 
-// Two tables with the same entries give a host the same outcome, whatever their order.
-pub proof fn table_order_is_ignored(a: PatternTable<Int>, b: PatternTable<Int>, host: Host) {
+// Two tables with the same entries give a destination or a host the same outcome, whatever their
+// order.
+pub proof fn table_order_is_ignored(
+  a: PatternTable<Int>,
+  b: PatternTable<Int>,
+  destination: Destination,
+  host: Host,
+) {
   require every entry in a.entries { b.entries.has(entry) }
   require every entry in b.entries { a.entries.has(entry) }
 
   claim a.closest(host)?.outcome == b.closest(host)?.outcome
+  claim a.lookup(destination)?.outcome == b.lookup(destination)?.outcome
+}
+
+// Looking up a plain host is looking up a destination with no port.
+pub proof fn host_is_a_destination(
+  patterns: PatternTable<Int>,
+  host: Host,
+  destination: Destination,
+) {
+  require destination.target == :name(host) and destination.port is none
+
+  claim patterns.closest(host)?.outcome == patterns.lookup(destination)?.outcome
 }
 
 // No wildcard can let in a host that an exception keeps out, wherever the two are in the table.
-pub proof fn excepted_host_gets_no_wildcard(patterns: PatternTable<Int>, at: Size, host: Host) {
-  require at < patterns.entries.size and patterns.entries[at].pattern.kind == :exception
-  require is_within(host.text, patterns.entries[at].pattern.domain)
+pub proof fn excepted_host_gets_no_wildcard(
+  patterns: PatternTable<Int>,
+  at: Size,
+  host: Host,
+  destination: Destination,
+) {
+  require at < patterns.entries.size
+  require patterns.entries[at].pattern.hosts is :names(rule)
+    and rule.kind == :exception
+    and is_within(host.text, rule.domain)
 
-  claim patterns.closest(host) is some(chosen) and chosen.pattern.kind != :wildcard
+  claim if patterns.entries[at].pattern.ports is none {
+    patterns.closest(host) is some(chosen)
+      and chosen.pattern.hosts is :names(winner)
+      and winner.kind != :wildcard
+  }
+
+  claim if destination.target == :name(host)
+      and allows(patterns.entries[at].pattern.ports, destination.port) {
+    patterns.lookup(destination) is some(chosen)
+      and chosen.pattern.hosts is :names(winner)
+      and winner.kind != :wildcard
+  }
 }
 
 // If a pattern gets no warning, any two hosts that it matches share an owner.
@@ -78,39 +117,47 @@ pub proof fn no_warning_means_one_owner(
   at: Size,
   a: Host,
   b: Host,
+  ports: (Port?, Port?),
 ) {
   require at < patterns.entries.size
-  require matches(patterns.entries[at].pattern, a) and matches(patterns.entries[at].pattern, b)
+  require matches(patterns.entries[at].pattern, :name(a), ports.0)
+  require matches(patterns.entries[at].pattern, :name(b), ports.1)
 
   claim if patterns.warnings(list).all(warning => warning.pattern != patterns.entries[at].pattern) {
     a == b or list.same_owner(a, b)
   }
 
   pattern = patterns.entries[at].pattern
-  if is_narrow(pattern, list) and pattern.kind != :exact {
-    narrow_pattern_has_one_owner(pattern, list, a)
-    narrow_pattern_has_one_owner(pattern, list, b)
+  if is_narrow(pattern, list) and pattern.hosts is :names(rule) and rule.kind != :exact {
+    narrow_pattern_has_one_owner(rule, list, a)
+    narrow_pattern_has_one_owner(rule, list, b)
   }
 }
 
 // No rule lies inside a narrow pattern, so each of its hosts has the owner of the pattern's domain.
 proof fn narrow_pattern_has_one_owner(pattern: Rule, list: SuffixList, host: Host) {
-  require is_narrow(pattern, list) and pattern.kind != :exact and matches(pattern, host)
+  require is_narrow_rule(pattern, list) and pattern.kind != :exact and matches_name(pattern, host)
 
   claim is_within(pattern.domain, list.suffix(host)) and list.suffix(host) != pattern.domain
   claim list.registrable(host) is some(name) and is_within(pattern.domain, name)
 }
 
-// No warning is a false alarm. Its pattern matches any two names that are one label under its
-// shared domain, and they have no owner in common. If an exception is all that makes the domain
-// shared, one of the two has to be that exception.
-pub proof fn warning_means_many_owners(warning: Warning, list: SuffixList, a: Host, b: Host) {
-  require is_justified(warning, list)
+// No warning about names is a false alarm. Its pattern matches any two names that are one label
+// under its shared domain, and they have no owner in common. If an exception is all that makes the
+// domain shared, one of the two has to be that exception.
+pub proof fn warning_means_many_owners(
+  warning: Warning,
+  list: SuffixList,
+  a: Host,
+  b: Host,
+  port: Port?,
+) {
+  require is_justified(warning, list) and allows(warning.pattern.ports, port)
   require a != b
-  require parent(a.text) == warning.shared_domain and parent(b.text) == warning.shared_domain
-  require list.is_excepted(a.text) or not list.has_exception_under(warning.shared_domain)
+  require warning.shared_domain == parent(a.text) and warning.shared_domain == parent(b.text)
+  require list.is_excepted(a.text) or not list.has_exception_under(parent(a.text))
 
-  claim matches(warning.pattern, a) and matches(warning.pattern, b)
+  claim matches(warning.pattern, :name(a), port) and matches(warning.pattern, :name(b), port)
   claim not list.same_owner(a, b)
 }
 

@@ -55,7 +55,10 @@ pub spec fn is_narrower(a: PortRange?, b: PortRange?) -> Bool {
 // Whether they're the same, or have a port in common while neither contains the other.
 pub spec fn clashes(a: PortRange?, b: PortRange?) -> Bool {
   (some(x), some(y)) = (a, b) else return a == b
-  x == y or (max(x.first, y.first) <= min(x.last, y.last) and not is_inside(x, y) and not is_inside(y, x))
+  x == y
+    or (max(x.first, y.first) <= min(x.last, y.last)
+      and not is_inside(x, y)
+      and not is_inside(y, x))
 }
 
 spec fn is_inside(inner: PortRange, outer: PortRange) -> Bool {

@@ -4,10 +4,14 @@ must only panic explicitly
 
 import addr { Addr, Net }
 import ../destinations/addresses { address_text, parse_address }
-import ../destinations/networks { is_normal, network_text, unmapped_network, bit_count }
-import ../destinations/ports { PortRange, cut_port, parse_decimal, parse_port }
-import ../names/hosts { HostError }
-import ./rules { Rule }
+import ../destinations/destinations { Target }
+import ../destinations/networks { bit_count, is_normal, network_text, unmapped_network }
+import ../destinations/ports {
+  Port, PortRange, allows, clashes, cut_port, is_narrower, parse_decimal, parse_port,
+}
+import ../names/domains { is_within }
+import ../names/hosts { Host, HostError }
+import ./rules { Kind, Rule }
 
 // A lone address is a network of that one address. The rule "*" matches addresses as well as names.
 pub type HostPart = names(Rule) | network(Net)
@@ -99,4 +103,50 @@ fn parse_range(spelling: Str) -> PortRange fails PatternProblem {
   last = parse_port(back else front) else fail :bad_port
   if first > last { fail :backward_range }
   PortRange { first, last }
+}
+
+pub spec fn matches(pattern: Pattern, target: Target, port: Port?) -> Bool {
+  allows(pattern.ports, port) and match (pattern.hosts, target) {
+    (:names(rule), :name(host)) => matches_name(rule, host)
+    (:names(rule), :address(_)) => rule.kind == :wildcard and rule.domain == ""
+    (:network(network), :address(address)) => network.contains_exact(address)
+    (:network(_), :name(_)) => false
+  }
+}
+
+pub spec fn matches_name(rule: Rule, host: Host) -> Bool {
+  match rule.kind {
+    :exact => host.text == rule.domain
+    :wildcard => is_within(host.text, rule.domain) and host.text != rule.domain
+    :exception => is_within(host.text, rule.domain)
+  }
+}
+
+// Compares two patterns that match one destination: first by host part, and then by ports.
+pub spec fn is_closer(a: Pattern, b: Pattern) -> Bool {
+  if a.hosts == b.hosts { return is_narrower(a.ports, b.ports) }
+  match (a.hosts, b.hosts) {
+    (:names(x), :names(y)) => is_closer_rule(x, y)
+    (:network(x), :network(y)) => x.prefix_length > y.prefix_length
+    (:network(_), :names(_)) => true
+    (:names(_), :network(_)) => false
+  }
+}
+
+// Compares two rules that match one host: first by kind, and then by length.
+spec fn is_closer_rule(a: Rule, b: Rule) -> Bool {
+  if a.kind == b.kind {
+    a.domain.size > b.domain.size
+  } else {
+    a.kind == :exact or b.kind == :wildcard
+  }
+}
+
+// Whether two patterns can't be in one table.
+pub spec fn conflicts(a: Pattern, b: Pattern) -> Bool {
+  a.hosts == b.hosts and clashes(a.ports, b.ports)
+}
+
+pub spec fn has_rule(pattern: Pattern, kind: Kind, domain: Str) -> Bool {
+  pattern.hosts is :names(rule) and rule.kind == kind and rule.domain == domain
 }

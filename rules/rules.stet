@@ -120,3 +120,12 @@ pub fn RuleMap.put(edit self, rule: Rule, take value: V) {
     :exception => @exceptions[rule.domain] = value
   }
 }
+
+pub fn RuleMap.get_or_insert(edit self, rule: Rule, take value: V) -> edit V {
+  @domain_sizes.add(rule.domain.size)
+  match rule.kind {
+    :exact => @exact.get_or_insert(rule.domain, value)
+    :wildcard => @wildcards.get_or_insert(rule.domain, value)
+    :exception => @exceptions.get_or_insert(rule.domain, value)
+  }
+}

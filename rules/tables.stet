@@ -1,35 +1,63 @@
-// Picks the closest of some host patterns.
+// Picks the closest of some patterns.
 
 must only panic explicitly
 
-import ../names/domains { is_within, parent, parent_skips_nothing }
+import addr { Addr, Net }
+import ../destinations/destinations { Destination, Target }
+import ../destinations/networks { bit_count }
+import ../destinations/ports { Port }
+import ../names/domains { parent, parent_skips_nothing }
 import ../names/hosts { Host }
-import ./patterns { PatternError }
-import ./rules { Kind, Rule, RuleMap }
+import ./network_map { NetworkMap }
+import ./patterns { Pattern, PatternError, conflicts, has_rule, is_closer, matches }
+import ./port_map { PortMap, Slot }
+import ./rules { Kind, RuleMap }
 import ./suffixes { SuffixList }
 import ./warnings { Warning, find_warnings, is_justified, is_narrow }
 
-pub data Entry<Outcome: Owned> { pattern: Rule, outcome: Outcome }
+pub data Entry<Outcome: Owned> { pattern: Pattern, outcome: Outcome }
 
-// Host patterns, each with an outcome of the user's own type.
+// Patterns, each with an outcome of the user's own type.
 //
 //     example.com     matches just that name
 //     *.example.com   matches every name under it, at any depth
 //     !example.com    matches that name and every name under it
-//     *               matches every name
+//     10.0.0.1        matches just that address
+//     10.0.0.0/8      matches every address in that network
+//     *               matches every name and every address
+//
+// Any of them may end with a port or a range, such as :443 or :8000-8099.
 pub type PatternTable<Outcome: Owned> {
   pub readonly entries: List<Entry<Outcome>>,
-  positions: RuleMap<Size>,
+  names: RuleMap<PortMap>,
+  networks: NetworkMap<PortMap>,
 }
+  claim every i, a in @entries {
+    every j, b in @entries { i == j or not conflicts(a.pattern, b.pattern) }
+  }
+
+  // The maps have a slot for each entry, and no others.
   claim every i, entry in @entries {
-    @positions.get(entry.pattern.kind, entry.pattern.domain) == i
+    find_ports(@names, @networks, entry.pattern) is some(ports)
+      and ports.holds(Slot { ports: entry.pattern.ports, position: i })
   }
   claim every kind: Kind {
     every domain: Text {
-      if @positions.get(kind, domain) is some(i) {
-        i < @entries.size
-          and @entries[i].pattern.kind == kind
-          and @entries[i].pattern.domain == domain
+      every slot: Slot {
+        if @names.get(kind, domain) is some(ports) and ports.holds(slot) {
+          slot.position < @entries.size
+            and has_rule(@entries[slot.position].pattern, kind, domain)
+            and @entries[slot.position].pattern.ports == slot.ports
+        }
+      }
+    }
+  }
+  claim every network: Net {
+    every slot: Slot {
+      if @networks.values.get(network) is some(ports) and ports.holds(slot) {
+        slot.position < @entries.size
+          and @entries[slot.position].pattern.hosts == :network(network)
+          and @entries[slot.position].pattern.ports == slot.ports
       }
     }
   }
@@ -37,80 +65,135 @@ pub type PatternTable<Outcome: Owned> {
 pub fn PatternTable.new() -> PatternTable<Outcome> {
   claim result.entries.is_empty()
 
-  PatternTable { entries: [], positions: RuleMap.new() }
+  PatternTable { entries: [], names: RuleMap.new(), networks: NetworkMap.new() }
 }
 
-// Refuses a pattern that the table has in any spelling, since the order of the two would then
-// decide the outcome.
+// Refuses a pattern that the table has in any spelling, or whose range partly overlaps another for
+// the same host part, since the order of the two could then decide the outcome.
 pub fn PatternTable.add(edit self, pattern: Str, take outcome: Outcome) fails PatternError {
   claim if fails { identical(self, old self) }
-  claim if Rule.parse(pattern) returns rule {
-    fails == (old @entries).any(entry => entry.pattern == rule)
+  claim if Pattern.parse(pattern) returns parsed {
+    fails == (old @entries).any(entry => conflicts(entry.pattern, parsed))
+  }
+
+  claim if Pattern.parse(pattern) returns parsed and fails error {
+    any entry in old @entries {
+      conflicts(entry.pattern, parsed)
+        and error.problem
+          == if entry.pattern == parsed { :duplicate } else { :overlap(entry.pattern) }
+    }
   }
 
   claim if succeeds {
     identical(
       @entries,
-      old @entries + [Entry { pattern: Rule.parse(pattern), outcome: old outcome }],
+      old @entries + [Entry { pattern: Pattern.parse(pattern), outcome: old outcome }],
     )
   }
 
-  rule = Rule.parse(pattern) catch e { fail PatternError { pattern, problem: :bad_name(e) } }
-  if @positions.has(rule.kind, rule.domain) { fail PatternError { pattern, problem: :duplicate } }
-  @positions.put(rule, @entries.size)
-  @entries.push(Entry { pattern: rule, outcome })
+  parsed = Pattern.parse(pattern)
+  if find_ports(@names, @networks, parsed)?.find_clash(parsed.ports) is some(clash) {
+    if clash.ports == parsed.ports { fail PatternError { pattern, problem: :duplicate } }
+    fail PatternError { pattern, problem: :overlap(@entries[clash.position].pattern) }
+  }
+
+  slot = Slot { ports: parsed.ports, position: @entries.size }
+  match parsed.hosts {
+    :names(rule) => @names.get_or_insert(rule, PortMap.new()).add(slot)
+    :network(network) => @networks.get_or_insert(network, PortMap.new()).add(slot)
+  }
+
+  @entries.push(Entry { pattern: parsed, outcome })
 }
 
-// Returns the entry whose pattern matches a host most closely, or none if no pattern matches. An
-// exact pattern wins, then the longest exception, and then the longest wildcard.
+// Finds the slots of the patterns that have the same host part as this one.
+fn find_ports(
+  names: RuleMap<PortMap>,
+  networks: NetworkMap<PortMap>,
+  pattern: Pattern,
+) -> read PortMap? {
+  from names, networks
+
+  match pattern.hosts {
+    :names(rule) => names.get(rule.kind, rule.domain)
+    :network(network) => networks.values.get(network)
+  }
+}
+
+// Returns the entry whose pattern matches a destination most closely, or none if no pattern
+// matches. The host part decides first, and then the narrowest range of ports.
+pub fn PatternTable.lookup(self, destination: Destination) -> read Entry<Outcome>? {
+  from self
+  spec target = destination.target
+  spec port = destination.port
+
+  claim (result is none) == every entry in @entries { not matches(entry.pattern, target, port) }
+  claim if result is some(chosen) {
+    any at, entry in @entries { identical(entry, chosen) and @is_closest(at, target, port) }
+  }
+
+  found = match destination.target {
+    :name(host) => @find_name(host, destination.port)
+    :address(address) => @find_address(address, destination.port)
+  }
+
+  @entries[try found]
+}
+
+// Looks up a host as a destination with no port, which no pattern with ports matches.
 pub fn PatternTable.closest(self, host: Host) -> read Entry<Outcome>? {
   from self
 
-  claim (result is none) == every entry in @entries { not matches(entry.pattern, host) }
+  claim (result is none)
+    == every entry in @entries { not matches(entry.pattern, :name(host), none) }
   claim if result is some(chosen) {
-    matches(chosen.pattern, host)
-      and (any entry in @entries { identical(entry, chosen) })
-      and every entry in @entries {
-        if matches(entry.pattern, host) {
-          identical(entry, chosen) or is_closer(chosen.pattern, entry.pattern)
-        }
-      }
+    any at, entry in @entries {
+      identical(entry, chosen) and @is_closest(at, :name(host), none)
+    }
   }
 
-  if @positions.get(:exact, host.text) is some(i) { return @entries[i] }
+  @entries[try @find_name(host, none)]
+}
+
+// An exact pattern wins, then the longest exception, and then the longest wildcard.
+fn PatternTable.find_name(self, host: Host, port: Port?) -> Size? {
+  claim match result {
+    some(at) => @is_closest(at, :name(host), port)
+    none => every entry in @entries { not matches(entry.pattern, :name(host), port) }
+  }
+
+  if @find_rule(:exact, host.text, port) is some(i) { return i }
 
   // The first wildcard that's found is the longest, but an exception further up still beats it.
   var rest: Str = host.text, wildcard: Size? = none
   while rest != "" {
     decreases rest.size
-    invariant every entry in @entries {
-      if matches(entry.pattern, host) and entry.pattern.kind == :exception {
-        entry.pattern.domain.size <= rest.size
-      }
-    }
-
-    invariant if wildcard is some(i) {
-      i < @entries.size
-        and @entries[i].pattern.kind == :wildcard
-        and matches(@entries[i].pattern, host)
-    }
-
-    invariant every at, entry in @entries {
-      if matches(entry.pattern, host) and entry.pattern.kind == :wildcard {
-        match wildcard {
-          some(i) => at == i or is_closer(@entries[i].pattern, entry.pattern)
-          none => entry.pattern.domain.size < rest.size
-        }
-      }
-    }
 
     proof parent_skips_nothing(host.text, rest)
-    if @positions.get(:exception, rest) is some(i) { return @entries[i] }
+    if @find_rule(:exception, rest, port) is some(i) { return i }
     rest = parent(rest)
-    if wildcard is none { wildcard = @positions.get(:wildcard, rest) }
+    if wildcard is none { wildcard = @find_rule(:wildcard, rest, port) }
   }
 
-  @entries[try wildcard]
+  wildcard
+}
+
+// The smallest network wins, and "*" comes last.
+fn PatternTable.find_address(self, address: Addr, port: Port?) -> Size? {
+  claim match result {
+    some(at) => @is_closest(at, :address(address), port)
+    none => every entry in @entries { not matches(entry.pattern, :address(address), port) }
+  }
+
+  for length in reverse 0..bit_count(address) + 1 {
+    if @networks.around(address, length)?.narrowest(port) is some(slot) { return slot.position }
+  }
+
+  @find_rule(:wildcard, "", port)
+}
+
+fn PatternTable.find_rule(self, kind: Kind, domain: Str, port: Port?) -> Size? {
+  @names.get(kind, domain)?.narrowest(port)?.position
 }
 
 // Returns a warning for each pattern that spans many owners, in the table's order. It does so even
@@ -123,19 +206,13 @@ pub fn PatternTable.warnings(self, suffixes: SuffixList) -> List<Warning> {
   find_warnings(@entries.map(entry => entry.pattern), suffixes)
 }
 
-pub spec fn matches(pattern: Rule, host: Host) -> Bool {
-  match pattern.kind {
-    :exact => host.text == pattern.domain
-    :wildcard => is_within(host.text, pattern.domain) and host.text != pattern.domain
-    :exception => is_within(host.text, pattern.domain)
-  }
-}
-
-// Compares two patterns that match one host: first by kind, and then by length.
-pub spec fn is_closer(a: Rule, b: Rule) -> Bool {
-  if a.kind == b.kind {
-    a.domain.size > b.domain.size
-  } else {
-    a.kind == :exact or b.kind == :wildcard
-  }
+// Whether the pattern at this position matches, and is closer than every other that does.
+pub spec fn PatternTable.is_closest(self, at: Int, target: Target, port: Port?) -> Bool {
+  0 <= at < @entries.size
+    and matches(@entries[at].pattern, target, port)
+    and every i, entry in @entries {
+      if i != at and matches(entry.pattern, target, port) {
+        is_closer(@entries[at].pattern, entry.pattern)
+      }
+    }
 }

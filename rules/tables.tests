@@ -9,6 +9,15 @@ fn winner(patterns: Str, name: Str) -> Text? {
   table_of(patterns).closest(Host.parse(name))?.outcome
 }
 
+// The normal form of the pattern that a destination gets, which is the same in either order.
+fn pattern_for(patterns: Str, spelling: Str) -> Text? {
+  destination = Destination.parse(spelling)
+  forward = table_of(patterns)
+  backward = table_of(patterns.words().list().reversed().join(" "))
+  expect forward.lookup(destination)?.outcome == backward.lookup(destination)?.outcome
+  forward.lookup(destination).map(entry => "{entry.pattern}")
+}
+
 test "an exact pattern matches one name" {
   expect winner("example.com", each("example.com", "EXAMPLE.com.")) == "example.com"
   expect winner("example.com", each("www.example.com", "badexample.com", "com")) is none
@@ -77,13 +86,82 @@ test "a refusal names the pattern as it was written" {
   (pattern, message) = each(
     ("A.com.", "the table already has the pattern A.com."),
     ("*a.com", "bad pattern *a.com: a host name can't contain U+002A"),
+    ("A.com:90-99", "the pattern A.com:90-99 partly overlaps a.com:80-90"),
   )
 
-  var patterns = table_of("a.com")
+  var patterns = table_of("a.com a.com.:80-90")
   _ = patterns.add(pattern, "again") catch e {
     expect "{e}" == message
     return
   }
 
   expect false
+}
+
+test "of the patterns whose ports match, the host part decides first" {
+  patterns = "* *:25 *.x.com:443 !ads.x.com ok.ads.x.com:443"
+  expect pattern_for(patterns, "https://www.x.com/") == "*.x.com:443"
+  expect pattern_for(patterns, each("http://www.x.com/", "www.x.com")) == "*"
+  expect pattern_for(patterns, each("www.x.com:25", "10.0.0.1:25")) == "*:25"
+  expect pattern_for(patterns, "https://ok.ads.x.com") == "ok.ads.x.com:443"
+  expect pattern_for(patterns, each("a.ads.x.com:443", "ads.x.com:25", "ok.ads.x.com:80"))
+    == "!ads.x.com"
+}
+
+test "an exception with ports leaves the others to a wildcard" {
+  patterns = "*.a.com !b.a.com:80"
+  expect pattern_for(patterns, "b.a.com:80") == "!b.a.com:80"
+  expect pattern_for(patterns, each("b.a.com:81", "b.a.com")) == "*.a.com"
+}
+
+const nested_ranges = "a.com a.com:1-65535 a.com:8000-8099 a.com:8080"
+
+test "for one host part, the narrowest range wins" {
+  expect pattern_for(nested_ranges, "a.com:8080") == "a.com:8080"
+  expect pattern_for(nested_ranges, each("a.com:8000", "a.com:8099")) == "a.com:8000-8099"
+  expect pattern_for(nested_ranges, "a.com:8100") == "a.com:1-65535"
+  expect pattern_for(nested_ranges, "a.com") == "a.com"
+  expect winner(nested_ranges, "a.com") == "a.com"
+  expect winner("a.com:1-65535", "a.com") is none
+}
+
+test "a repeated or partly overlapping range is refused, and changes nothing" {
+  var patterns = table_of(nested_ranges)
+  expect patterns.add("A.com.:8080-8080", "") fails PatternError { problem: :duplicate, .. }
+  expect patterns.add("a.com:8099-8200", "") fails e
+    and e.problem == :overlap(Pattern.parse("a.com:8000-8099"))
+  expect patterns.add("a.com:90-80", "") fails PatternError { problem: :backward_range, .. }
+  expect patterns.entries.size == 4
+  expect patterns.lookup(Destination.parse("a.com:8200"))?.outcome == "a.com:1-65535"
+  expect patterns.add("a.com:8100-8200", "") succeeds
+  expect patterns.add("!a.com:8050-8150", "") succeeds
+}
+
+test "an address gets the smallest network whose ports match" {
+  patterns = "* ::/0 10.0.0.0/8:443 10.1.0.0/16 10.1.2.3:22 [2001:db8::]/32:443"
+  expect pattern_for(patterns, "10.255.255.255:443") == "10.0.0.0/8:443"
+  expect pattern_for(patterns, "10.1.2.3:443") == "10.1.0.0/16"
+  expect pattern_for(patterns, "[::ffff:10.1.2.3]:22") == "10.1.2.3:22"
+  expect pattern_for(patterns, "https://[2001:db8::1]/") == "[2001:db8::]/32:443"
+  expect pattern_for(patterns, "http://[2001:db8::1]/") == "[::]/0"
+
+  other = each("11.0.0.0:443", "[::ffff:11.0.0.0]:443", "10.2.0.1", "10.1.2.3.example.com:22")
+  expect pattern_for(patterns, other) == "*"
+}
+
+test "IPv4 and IPv6 networks match only their own addresses" {
+  expect pattern_for("::/0 ::fffe:0:0/95 ::/96", each("1.2.3.4", "::ffff:1.2.3.4")) is none
+  expect pattern_for("::ffff:0:0/96", "1.2.3.4") == "0.0.0.0/0"
+  expect pattern_for("0.0.0.0/0", each("::1", "64:ff9b::1.2.3.4", "2002:102:304::", "a.com"))
+    is none
+}
+
+test "a network is a duplicate in any spelling" {
+  var patterns = table_of("10.0.0.0/8 10.1.2.3")
+  expect patterns.add(each("::ffff:10.0.0.0/104", "10.1.2.3/32"), "") fails PatternError {
+    problem: :duplicate,
+    ..,
+  }
+
+  expect patterns.lookup(Destination.parse(each("11.0.0.1", "a.com:443"))) is none
 }

@@ -1,23 +1,33 @@
-// Finds the patterns that match the names of many owners.
+// Finds the patterns that match the names or addresses of many owners.
 
 must only panic explicitly
 
+import addr { Net }
+import ../destinations/networks { is_one_address }
 import ../names/domains { is_within, parent, parent_skips_nothing }
+import ./patterns { Pattern }
 import ./rules { Rule }
 import ./suffixes { SuffixList }
 
 // `shared_domain` is one domain inside the pattern under which unrelated owners have names. For the
-// pattern "*" it's the root, which is empty.
-pub data Warning { pattern: Rule, shared_domain: Text }
+// pattern "*" it's the root, which is empty, and for a network it's none.
+pub data Warning { pattern: Pattern, shared_domain: Text? }
 
 pub Warning is Shown {
   fn text(self) -> Text {
-    if @shared_domain == "" { return "{@pattern} spans every owner" }
-    "{@pattern} spans many owners, who have names under {@shared_domain}"
+    domain = @shared_domain else return "{@pattern} may span many owners"
+    if domain == "" { return "{@pattern} spans every owner" }
+    "{@pattern} spans many owners, who have names under {domain}"
   }
 }
 
-pub fn find_warnings(patterns: [Rule], list: SuffixList) -> List<Warning> {
+// The private, loopback and link-local networks.
+const local_networks: List<Net> = [
+  "10.0.0.0/8", "127.0.0.0/8", "169.254.0.0/16", "172.16.0.0/12", "192.168.0.0/16", "fc00::/7",
+  "fe80::/10",
+].map(text => addr.parse_net(text) else panic("each of these is a network"))
+
+pub fn find_warnings(patterns: [Pattern], list: SuffixList) -> List<Warning> {
   claim result.map(warning => warning.pattern)
     == patterns.filter(pattern => not is_narrow(pattern, list))
 
@@ -31,19 +41,38 @@ pub fn find_warnings(patterns: [Rule], list: SuffixList) -> List<Warning> {
 
   claim every warning in result { is_justified(warning, list) }
 
-  sizes = Set.of(patterns.map(pattern => pattern.domain.size))
+  sizes = Set.of(patterns.map(domain_size))
   shared_inside = index_by_ancestor(list.shared_domains, sizes)
   var warnings = List<Warning>()
   for pattern in patterns {
-    if pattern.kind == :exact { continue }
-    if pattern.domain == "" or list.is_suffix(pattern.domain) {
-      warnings.push(Warning { pattern, shared_domain: pattern.domain })
-    } else if shared_inside.get(pattern.domain) is some(shared_domain) {
-      warnings.push(Warning { pattern, shared_domain })
-    }
+    if warning_for(pattern, list, shared_inside) is some(warning) { warnings.push(warning) }
   }
 
   warnings
+}
+
+fn domain_size(pattern: Pattern) -> Int {
+  if pattern.hosts is :names(rule) { rule.domain.size } else { 0 }
+}
+
+fn warning_for(pattern: Pattern, list: SuffixList, shared_inside: Map<Str, Str>) -> Warning? {
+  match pattern.hosts {
+    :names(rule) => {
+      if rule.kind == :exact { return none }
+      if rule.domain == "" or list.is_suffix(rule.domain) {
+        return Warning { pattern, shared_domain: rule.domain }
+      }
+
+      Warning { pattern, shared_domain: try shared_inside.get(rule.domain) }
+    }
+    :network(network) => {
+      if is_one_address(network) or local_networks.any(local => local.contains_net(network)) {
+        return none
+      }
+
+      Warning { pattern, shared_domain: none }
+    }
+  }
 }
 
 // Maps each domain that has any of these names within it to one of them. It only has the domains of
@@ -88,18 +117,30 @@ fn index_by_ancestor(names: [Text], sizes: Set<Int>) -> Map<Str, Str> {
   index
 }
 
-// A pattern needs no warning if it matches one name, or if its domain isn't shared and has nothing
-// shared inside it.
-pub spec fn is_narrow(pattern: Rule, list: SuffixList) -> Bool {
-  pattern.kind == :exact
-    or (pattern.domain != ""
-      and not list.is_shared(pattern.domain)
-      and every shared in list.shared_domains { not is_within(shared, pattern.domain) })
+// Whether a pattern needs no warning. Its ports make no difference.
+pub spec fn is_narrow(pattern: Pattern, list: SuffixList) -> Bool {
+  match pattern.hosts {
+    :names(rule) => is_narrow_rule(rule, list)
+    :network(network) => network.prefix_length == (if network.first is :v4(_) { 32 } else { 128 })
+      or any local in local_networks { local.contains_net(network) }
+  }
 }
 
-// Whether a warning's message is true: its pattern covers a domain that unrelated owners share.
+// A rule needs none if it matches one name, or if its domain isn't shared and has nothing shared
+// inside it.
+pub spec fn is_narrow_rule(rule: Rule, list: SuffixList) -> Bool {
+  rule.kind == :exact
+    or (rule.domain != ""
+      and not list.is_shared(rule.domain)
+      and every shared in list.shared_domains { not is_within(shared, rule.domain) })
+}
+
+// Whether a warning's message is true: its rule covers a domain that unrelated owners share. A
+// network's warning names no domain.
 pub spec fn is_justified(warning: Warning, list: SuffixList) -> Bool {
-  warning.pattern.kind != :exact
-    and is_within(warning.shared_domain, warning.pattern.domain)
-    and list.has_owners_under(warning.shared_domain)
+  :names(rule) = warning.pattern.hosts else return warning.shared_domain is none
+  warning.shared_domain is some(shared)
+    and rule.kind != :exact
+    and is_within(shared, rule.domain)
+    and list.has_owners_under(shared)
 }

@@ -2,10 +2,10 @@ import ./tables { PatternTable }
 
 const list = "co.uk\n*.ck\n!www.ck\ns3.cloud.com\n*.compute.host.net\n!city.kobe.jp"
 
-fn warnings_for(patterns: Str) -> List<Text> {
+fn warnings_for(patterns: Str, suffixes: Str = list) -> List<Text> {
   var policy = PatternTable<()>.new()
   for pattern in patterns.words() { policy.add(pattern, ()) }
-  policy.warnings(SuffixList.parse(list)).map(warning => "{warning}")
+  policy.warnings(SuffixList.parse(suffixes)).map(warning => "{warning}")
 }
 
 test "a pattern over a shared suffix gets a warning" {
@@ -33,4 +33,37 @@ expect warnings_for(each("*", "*.")) == ["* spans every owner"]
 test "a pattern for one owner or one name gets none" {
   expect warnings_for("*.example.co.uk !example.com *.www.ck *.ann.s3.cloud.com *.loud.com co.uk")
     == []
+}
+
+test "ports make no difference, and networks get their warnings in the table's order" {
+  patterns = "*.github.io:443 *.ann.github.io:443 github.io:1-1024 *:25 8.8.8.8 8.8.8.0/24:53"
+    + " 10.1.0.0/16 172.0.0.0/11 fd00::/8 ::/0"
+  expect warnings_for(patterns, "github.io") == [
+    "*.github.io:443 spans many owners, who have names under github.io",
+    "*:25 spans every owner",
+    "8.8.8.0/24:53 may span many owners",
+    "172.0.0.0/11 may span many owners",
+    "[::]/0 may span many owners",
+  ]
+}
+
+test "a local network gets none, but its neighbor and the two together do" {
+  (local, neighbor, both) = each(
+    ("10.0.0.0/8", "11.0.0.0/8", "10.0.0.0/7"),
+    ("127.0.0.0/8", "126.0.0.0/8", "126.0.0.0/7"),
+    ("169.254.0.0/16", "169.255.0.0/16", "169.254.0.0/15"),
+    ("172.16.0.0/12", "172.0.0.0/12", "172.0.0.0/11"),
+    ("192.168.0.0/16", "192.169.0.0/16", "192.168.0.0/15"),
+    ("::ffff:10.0.0.0/104", "::ffff:11.0.0.0/104", "::ffff:10.0.0.0/103"),
+    ("fc00::/7", "fe00::/7", "fc00::/6"),
+    ("fe80::/10", "fec0::/10", "fe80::/9"),
+  )
+
+  expect warnings_for(local) == []
+  expect warnings_for("{neighbor} {both}").size == 2
+}
+
+test "two addresses are enough for a warning" {
+  expect warnings_for("8.8.8.8/32 2001:db8::/128") == []
+  expect warnings_for("8.8.8.8/31 2001:db8::/127 2001:db8::/32 64:ff9b::10.0.0.0/104").size == 4
 }

@@ -43,8 +43,8 @@ test "every call copes with long rules, patterns and hosts together" {
   var patterns = PatternTable<Text>.new()
   for rule in rules + ["*.site.com", "*.example.com"] { patterns.add(rule, rule) }
 
-  warned = patterns.warnings(list).filter(warning => warning.pattern.domain.ends_with(".com"))
-  expect warned.map(warning => warning.pattern.domain) == [Host.parse(name).text, "site.com"]
+  warned = patterns.warnings(list).filter(warning => "{warning.pattern}".ends_with(".com"))
+  expect warned.map(warning => "{warning.pattern}") == ["*.{Host.parse(name)}", "*.site.com"]
 
   inside = Host.parse("ann.users.{name}")
   expect list.registrable(inside) == inside.text

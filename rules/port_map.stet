@@ -7,13 +7,14 @@ import ../destinations/ports { Port, PortRange, allows, clashes, is_narrower }
 // A pattern's ports, and its position in the table.
 pub data Slot { ports: PortRange?, position: Size }
 
-// Most host parts have only a pattern without ports, which is kept apart so that it needs no list.
-pub type PortMap { without_ports: Size?, ranges: List<(PortRange, Size)> }
+// A table may list thousands of ports one by one, so only ranges of several are searched in turn.
+pub type PortMap { without_ports: Size?, singles: Map<Port, Size>, ranges: List<(PortRange, Size)> }
+  claim every pair in @ranges { pair.0.first < pair.0.last }
 
 pub fn PortMap.new() -> PortMap {
   claim every slot: Slot { not result.holds(slot) }
 
-  PortMap { without_ports: none, ranges: [] }
+  PortMap { without_ports: none, singles: Map(), ranges: [] }
 }
 
 pub fn PortMap.add(edit self, slot: Slot) {
@@ -22,6 +23,7 @@ pub fn PortMap.add(edit self, slot: Slot) {
   claim every other: Slot { @holds(other) == ((old self).holds(other) or other == slot) }
 
   match slot.ports {
+    some(range) if range.size() == 1 => @singles[range.first] = slot.position
     some(range) => @ranges.push((range, slot.position))
     none => @without_ports = slot.position
   }
@@ -38,6 +40,7 @@ pub fn PortMap.narrowest(self, port: Port?) -> Slot? {
 
   var best = @without_ports.map(position => Slot { ports: none, position })
   number = port else return best
+  if @single(number) is some(slot) { return slot }
   for (range, position) in @ranges {
     if not range.has(number) { continue }
     if best?.ports is some(other) and other.size() <= range.size() { continue }
@@ -55,12 +58,18 @@ pub fn PortMap.find_clash(self, ports: PortRange?) -> Slot? {
   }
 
   range = ports else return Slot { ports: none, position: try @without_ports }
+  if range.size() == 1 { return @single(range.first) }
   (other, position) = try @ranges.first_where(((held, _)) => held == range or held.crosses(range))
   Slot { ports: other, position }
 }
 
+fn PortMap.single(self, port: Port) -> Slot? {
+  Slot { ports: PortRange { first: port, last: port }, position: try @singles.get(port) }
+}
+
 pub spec fn PortMap.holds(self, slot: Slot) -> Bool {
   match slot.ports {
+    some(range) if range.first == range.last => @singles.get(range.first) == slot.position
     some(range) => @ranges.has((range, slot.position))
     none => @without_ports == slot.position
   }

@@ -2,7 +2,7 @@
 
 must only panic explicitly
 
-import addr { Addr, Net, is_network_start }
+import addr { Addr, Net, is_network_start, net_contains }
 import ./addresses { address_text }
 
 // The prefix length of a network that has just this address.
@@ -34,7 +34,9 @@ pub fn unmapped_network(network: Net) -> Net {
   proved require is_network_start(network.first, network.prefix_length)
 
   claim is_normal(result)
-  claim every address: Addr { result.contains(address) == network.contains(address) }
+  claim every address: Addr {
+    net_contains(result, address) == net_contains(network, address)
+  }
 
   first = network.first.unmapped()
   if first == network.first { network } else { network_around(first, network.prefix_length - 96) }

@@ -6,7 +6,7 @@ import addr { Addr, Net }
 import ../destinations/destinations { Destination, Target }
 import ../destinations/networks { bit_count }
 import ../destinations/ports { Port }
-import ../names/domains { parent, parent_skips_nothing }
+import ../names/domains { is_within, parent, parent_skips_nothing }
 import ../names/hosts { Host }
 import ./network_map { NetworkMap }
 import ./patterns { Pattern, PatternError, conflicts, has_rule, is_closer, matches }
@@ -168,6 +168,30 @@ fn PatternTable.find_name(self, host: Host, port: Port?) -> Size? {
   var rest: Str = host.text, wildcard: Size? = none
   while rest != "" {
     decreases rest.size
+    invariant is_within(host.text, rest)
+    invariant every entry in @entries {
+      if matches(entry.pattern, :name(host), port) and entry.pattern.hosts is :names(rule) {
+        if rule.kind == :exception { rule.domain.size <= rest.size }
+      }
+    }
+
+    invariant if wildcard is some(i) {
+      i < @entries.size
+        and matches(@entries[i].pattern, :name(host), port)
+        and @entries[i].pattern.hosts is :names(rule)
+        and rule.kind == :wildcard
+    }
+
+    invariant every at, entry in @entries {
+      if matches(entry.pattern, :name(host), port)
+          and entry.pattern.hosts is :names(rule)
+          and rule.kind == :wildcard {
+        match wildcard {
+          some(i) => at == i or is_closer(@entries[i].pattern, entry.pattern)
+          none => rule.domain.size < rest.size
+        }
+      }
+    }
 
     proof parent_skips_nothing(host.text, rest)
     if @find_rule(:exception, rest, port) is some(i) { return i }

@@ -1,4 +1,5 @@
 // Laws that span several calls. This file is only here for its proofs, and users can't import it.
+import addr { Addr, Net, shares_prefix }
 import ./destinations/destinations { Destination }
 import ./destinations/ports { Port, allows }
 import ./names/domains { is_within, parent }
@@ -8,7 +9,7 @@ import ./rules/patterns { matches, matches_name }
 import ./rules/rules { Kind, Rule, mark_size }
 import ./rules/suffixes { SuffixList, read_line, split_lines }
 import ./rules/tables { PatternTable }
-import ./rules/warnings { Warning, is_justified, is_narrow, is_narrow_rule }
+import ./rules/warnings { Warning, is_justified, is_narrow, is_narrow_rule, local_networks }
 
 // Whoever registers a name under a shared suffix shares an owner with no host outside that name.
 pub proof fn neighbors_are_strangers(
@@ -84,6 +85,20 @@ pub proof fn host_is_a_destination(
   claim patterns.closest(host)?.outcome == patterns.lookup(destination)?.outcome
 }
 
+// No destination gets the outcome of a pattern for other ports, or for other addresses.
+pub proof fn outcome_stays_in_bounds(patterns: PatternTable<Int>, destination: Destination) {
+  claim if patterns.lookup(destination) is some(chosen) and chosen.pattern.ports is some(range) {
+    destination.port is some(port) and range.first <= port <= range.last
+  }
+
+  claim if patterns.lookup(destination) is some(chosen) {
+    match chosen.pattern.hosts {
+      :network(network) => destination.target is :address(address) and network.contains(address)
+      :names(rule) => destination.target is :name(_) or rule.domain == ""
+    }
+  }
+}
+
 // No wildcard can let in a host that an exception keeps out, wherever the two are in the table.
 pub proof fn excepted_host_gets_no_wildcard(
   patterns: PatternTable<Int>,
@@ -140,6 +155,43 @@ proof fn narrow_pattern_has_one_owner(pattern: Rule, list: SuffixList, host: Hos
 
   claim is_within(pattern.domain, list.suffix(host)) and list.suffix(host) != pattern.domain
   claim list.registrable(host) is some(name) and is_within(pattern.domain, name)
+}
+
+// If a pattern gets no warning, it matches just one address, or only ones that are local.
+pub proof fn no_warning_means_local(
+  patterns: PatternTable<Int>,
+  list: SuffixList,
+  at: Size,
+  a: Addr,
+  b: Addr,
+  ports: (Port?, Port?),
+) {
+  require at < patterns.entries.size
+  require matches(patterns.entries[at].pattern, :address(a), ports.0)
+  require matches(patterns.entries[at].pattern, :address(b), ports.1)
+
+  claim if patterns.warnings(list).all(warning => warning.pattern != patterns.entries[at].pattern) {
+    a == b or any local in local_networks {
+      shares_prefix(local.first, local.prefix_length, a)
+        and shares_prefix(local.first, local.prefix_length, b)
+    }
+  }
+
+  pattern = patterns.entries[at].pattern
+  if is_narrow(pattern, list) and pattern.hosts is :network(network) {
+    if local_networks.first_where(local => local.contains_net(network)) is some(local) {
+      wider_network_has_address(local, network, a)
+      wider_network_has_address(local, network, b)
+    } else {
+      prove a == network.first and b == network.first
+    }
+  }
+}
+
+proof fn wider_network_has_address(outer: Net, inner: Net, address: Addr) {
+  require outer.contains_net(inner) and inner.contains_exact(address)
+
+  claim shares_prefix(outer.first, outer.prefix_length, address)
 }
 
 // No warning about names is a false alarm. Its pattern matches any two names that are one label

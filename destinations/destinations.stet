@@ -4,8 +4,11 @@ must only panic explicitly
 
 import addr { Addr }
 import ../names/hosts { Host, HostError }
+import ../names/idna { trim_final_dot }
 import ./addresses { address_text, parse_address }
 import ./ports { Port, cut_port, parse_port }
+
+part round_trip
 
 pub type Target = name(Host) | address(Addr)
 
@@ -65,6 +68,11 @@ const authority_ends = ascii_set("/?#")
 
 // Accepts a name or an IP address, with an optional port, or a URL. A URL always gives a port.
 pub fn Destination.parse(spelling: Str) -> Destination fails DestinationError {
+  claim if not spelling.has('/') {
+    succeeds == (parse_authority(spelling) succeeds)
+      and if succeeds { result == parse_authority(spelling) }
+  }
+
   (front, back) = spelling.cut(':')
   rest = back?.strip_prefix("//") else return parse_authority(spelling)
   parse_url(Scheme.from_name(front.lower_ascii()) else fail :unknown_scheme, rest)

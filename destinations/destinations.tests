@@ -58,6 +58,7 @@ test "a zone or malformed IPv6 is refused" {
     "[fe80::1%eth0]",
     "fe80::1%eth0",
     "[::1",
+    "[10.0.0.1:80]",
     "::1]",
     "::1]:80",
     "[[::1]]",

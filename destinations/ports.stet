@@ -28,15 +28,28 @@ pub fn cut_port(text: Str) -> (Str, Str?) {
   claim text == if result.1 is some(rest) { result.0 + ":" + rest } else { result.0 }
 
   (front, back) = text.cut_last(':')
-  if front.has(':') and not front.has(']') { (text, none) } else { (front, back) }
+  is_in_address = (front.starts_with("[") or front.has(':')) and not front.has(']')
+  if is_in_address { (text, none) } else { (front, back) }
 }
 
-pub fn parse_port(digits: Str) -> Port? { Port.of(try parse_decimal(digits)) }
+pub fn parse_port(digits: Str) -> Port? {
+  claim every port: Port { (result == port) == spells_number(digits, port) }
+
+  Port.of(try parse_decimal(digits))
+}
 
 // Reads a number in ASCII digits. It refuses leading zeros, which some programs take for octal.
 pub fn parse_decimal(digits: Str) -> Int? {
   if digits.size > 1 and digits[0] == '0' { return none }
   digits.bytes.parse_digits(10)
+}
+
+// Whether the text is this number in decimal ASCII digits, without leading zeros.
+pub spec fn spells_number(text: [u8], number: Int) -> Bool {
+  text.size > 0
+    and (every byte in text { byte is '0'..='9' })
+    and (text[0] != '0' or text.size == 1)
+    and value_of_digits(text, 10) == number
 }
 
 // Having no range allows any port, or none.

@@ -87,6 +87,8 @@ fn parse_host_part(spelling: Str) -> HostPart fails PatternProblem {
 }
 
 fn parse_network(first: Addr, prefix_length: Str?) -> Net fails PatternProblem {
+  claim if succeeds { is_normal(result) and result.first == first.unmapped() }
+
   length = match prefix_length {
     some(digits) => parse_decimal(digits) else fail :bad_prefix_length
     none => bit_count(first)

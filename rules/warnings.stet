@@ -22,7 +22,7 @@ pub Warning is Shown {
 }
 
 // The private, loopback and link-local networks.
-const local_networks: List<Net> = [
+pub const local_networks: List<Net> = [
   "10.0.0.0/8", "127.0.0.0/8", "169.254.0.0/16", "172.16.0.0/12", "192.168.0.0/16", "fc00::/7",
   "fe80::/10",
 ].map(text => addr.parse_net(text) else panic("each of these is a network"))

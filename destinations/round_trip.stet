@@ -1,0 +1,78 @@
+// Proves that a destination's printed form reads back.
+
+part of destinations
+
+// Nothing calls this. It makes the two calls so that a claim can be about both.
+pub fn print_and_read_back(destination: Destination) -> Destination fails DestinationError {
+  claim succeeds and result == destination
+
+  text = destination.text()
+  proof authority_reads_back(destination, destination.target.text(), text)
+  Destination.parse(text)
+}
+
+proof fn authority_reads_back(destination: Destination, front: Str, text: Str) {
+  require front == destination.target.text() and text == destination.text()
+
+  claim parse_authority(text) == destination and not text.has('/')
+
+  match destination.target {
+    :name(host) => name_reads_back(host)
+    :address(address) => address_reads_back(address, "{address}", front)
+  }
+
+  prove parse_target(front) == destination.target
+  if destination.port is some(port) {
+    digits = "{port}"
+    port_reads_back(port, digits)
+    prove text == front + ":" + digits
+    prove text.find_last(':') == front.size
+    prove cut_port(text).0 == front and cut_port(text).1 == digits
+  } else {
+    prove text == front
+    prove cut_port(text).1 is none
+  }
+}
+
+proof fn port_reads_back(port: Port, digits: Str) {
+  require digits == "{port}"
+
+  claim parse_port(digits) == port and not digits.has(':') and not digits.has('/')
+
+  decimal_back(port)
+}
+
+proof fn name_reads_back(host: Host) {
+  claim parse_target(host.text) == :name(host)
+  claim not host.text.has(':') and not host.text.has('/')
+
+  prove host.text.is_ascii() and not host.text.has(':')
+  prove trim_final_dot(host.text) == host.text
+  prove addr.parse(host.text) is none
+  prove host.text.lower_ascii() == host.text
+  prove Host.parse(host.text) == host
+}
+
+proof fn address_reads_back(address: Addr, bare: Str, text: Str) {
+  require bare == "{address}" and text == address_text(address)
+
+  claim parse_address(text) == address
+  claim not text.has('/')
+  claim if text.has(':') {
+    text.starts_with("[") and every i in 0..text.size - 1 { text[i] != ']' }
+  }
+
+  addr.text_round_trip(address)
+  addr.address_characters(bare, address)
+  prove addr.parse(bare) == address
+  prove not bare.has('/')
+  if address is :v4(_) {
+    prove text == bare
+    prove not bare.ends_with(".")
+    prove trim_final_dot(bare) == bare
+  } else {
+    prove text == "[" + bare + "]"
+    prove text.has(':')
+    prove text[1..text.size - 1] == bare
+  }
+}

@@ -229,7 +229,7 @@ pub proof fn spelling_is_ignored(plain: Str, other: Str) {
   claim if Host.parse(other) returns host { Host.parse(plain) == host }
 }
 
-// The same holds for a rule. A suffix list and a pattern table both keep just the Rule.
+// The same holds for a rule. A suffix list and a pattern both keep just the Rule of a name.
 pub proof fn rule_spelling_is_ignored(plain: Str, other: Str) {
   require plain.is_ascii() and other.is_ascii() and not plain.ends_with(".")
   require other.lower_ascii() == plain.lower_ascii()

@@ -7,10 +7,11 @@ import ../destinations/addresses { address_text, parse_address }
 import ../destinations/destinations { Target }
 import ../destinations/networks { bit_count, is_normal, network_text, unmapped_network }
 import ../destinations/ports {
-  Port, PortRange, allows, clashes, cut_port, is_narrower, parse_decimal, parse_port,
+  Port, PortRange, allows, clashes, cut_port, is_narrower, parse_decimal, parse_port, spells_number,
 }
 import ../names/domains { is_within }
 import ../names/hosts { Host, HostError }
+import ../names/idna { trim_final_dot }
 import ./rules { Kind, Rule }
 
 // A lone address is a network of that one address. The rule "*" matches addresses as well as names.
@@ -69,6 +70,13 @@ pub PatternError is Shown {
 
 // Reads a rule, an address or a network, and then any port or range of ports.
 pub fn Pattern.parse(spelling: Str) -> Pattern fails PatternError {
+  // Its name is read as a rule's is, so the laws on how a rule is spelled hold for patterns too.
+  claim if succeeds and result.hosts is :names(rule) { rule == Rule.parse(cut_port(spelling).0) }
+  claim if not spelling.has(':') and not spelling.has('/') and Rule.parse(spelling) returns rule {
+    succeeds and result.hosts == :names(rule) and result.ports is none
+  }
+
+  proof no_rule_is_an_address(spelling)
   parse_parts(spelling) catch problem { fail PatternError { pattern: spelling, problem } }
 }
 
@@ -100,11 +108,35 @@ fn parse_network(first: Addr, prefix_length: Str?) -> Net fails PatternProblem {
 }
 
 fn parse_range(spelling: Str) -> PortRange fails PatternProblem {
+  spec ends = spelling.cut('-')
+
+  claim every range: PortRange {
+    (succeeds and result == range)
+      == (spells_number(ends.0, range.first) and spells_number(ends.1 else ends.0, range.last))
+  }
+
   (front, back) = spelling.cut('-')
   first = parse_port(front) else fail :bad_port
   last = parse_port(back else front) else fail :bad_port
   if first > last { fail :backward_range }
   PortRange { first, last }
+}
+
+// An IPv4 address ends in a number, which no name does.
+proof fn no_rule_is_an_address(spelling: Str) {
+  claim if not spelling.has(':') and Rule.parse(spelling) returns _ {
+    parse_address(spelling) is none
+  }
+
+  bare = trim_final_dot(spelling)
+  if not spelling.has(':') and addr.parse(bare) is not none {
+    prove not bare.has(':')
+    prove bare.size > 0 and every byte in bare.bytes { byte is '0'..='9' | '.' }
+    prove spelling[0] == bare[0]
+    prove bare.is_ascii() and bare.lower_ascii() == bare
+    prove if Host.parse(spelling) returns host { host.text == bare }
+    prove not (Host.parse(spelling) returns _)
+  }
 }
 
 pub spec fn matches(pattern: Pattern, target: Target, port: Port?) -> Bool {

@@ -1,5 +1,5 @@
 # hostrules
-A Stet package that matches host names from the right, by whole labels. It finds where a shared suffix ends and one owner's name begins, says whether two names share an owner, picks the closest pattern from a table, and warns about patterns that span many owners. It reads no files and uses no network.
+A Stet package that matches host names from the right, by whole labels. It finds where a shared suffix ends and one owner's name begins, says whether two names share an owner, picks the closest pattern from a table, and warns about patterns that span many owners. A table decides on whole destinations too: URLs, ports, IP addresses and networks. It reads no files and uses no network.
 
 Add it to a program with `stet add DIR local/hostrules`, where DIR is this folder.
 
@@ -30,18 +30,65 @@ demo/main.stet is a whole program. Build it with `stet build demo/main.stet -o t
 | Call | What it does |
 |-|-|
 | `Host.parse(name)` | Normalizes a name: lower case, no trailing dot, and Unicode labels in their `xn--` form. It fails for anything else, such as a URL, a name with a port or an IP address. |
+| `Destination.parse(text)` | Reads a name or an IP address, with an optional `:port`, or a URL. It gives a `target`, which is `:name(host)` or `:address(address)`, and any `port`. It fails with a `DestinationError`. |
 | `SuffixList.parse(text)` | Reads a suffix list. It fails with a `ListError` at the first bad line, and gives its number. If no line is bad and none has a rule, it fails with `EmptyList`. |
 | `suffixes.suffix(host)` | Returns the shared suffix, such as `co.uk`. |
 | `suffixes.registrable(host)` | Returns the suffix and one more label, or none if the host is itself a suffix. |
 | `suffixes.split(host)` | Returns both of those, and the subdomain in front of them. |
 | `suffixes.same_owner(a, b)` | Says whether two hosts have the same registrable name. It's false if either has none, even for `localhost` and `localhost`. |
-| `policy.add(pattern, outcome)` | Adds a pattern, with an outcome of any type. It fails if the pattern is bad, or is there already. |
-| `policy.closest(host)` | Returns the closest `pattern` that matches and its `outcome`, or none. |
+| `policy.add(pattern, outcome)` | Adds a pattern, with an outcome of any type. It fails if the pattern is bad, is there already, or has ports that partly overlap another's for the same host part. |
+| `policy.lookup(destination)` | Returns the closest `pattern` that matches and its `outcome`, or none. A pattern has `hosts`, which is `:names(rule)` or `:network(network)`, and any `ports`. |
+| `policy.closest(host)` | Does the same for a plain host, which is a destination with no port. |
 | `policy.warnings(suffixes)` | Lists the patterns that span many owners, in the table's order. Call it once the table is built. |
 
 Once a host has been allowed, connect to `host.text` and not to the spelling that you were given, since other libraries may convert a Unicode name differently.
 
-A host, a suffix rule or a pattern is refused if a label of its normal form begins with `xn--` and ends with a hyphen, as `xn--` itself does. Such a label is a disguise: a program that decodes `xn--example-.com` gets `example.com`. That's the only check on `xn--` labels. The others are taken as they're written, and aren't decoded, so an accepted name may not be a valid international one. Some Unicode names that browsers refuse are accepted too, such as `a⿰b.com`, or one that begins with an accent.
+A host, a destination, a suffix rule or a pattern is refused if a label of its normal form begins with `xn--` and ends with a hyphen, as `xn--` itself does. Such a label is a disguise: a program that decodes `xn--example-.com` gets `example.com`. That's the only check on `xn--` labels. The others are taken as they're written, and aren't decoded, so an accepted name may not be a valid international one. Some Unicode names that browsers refuse are accepted too, such as `a⿰b.com`, or one that begins with an accent.
+
+## In a proxy
+```stet
+import local/hostrules { Destination, PatternTable }
+
+type Action = allow | deny
+
+// Returns where to connect, or none if the request is to be refused.
+fn route(policy: PatternTable<Action>, request: Str) -> Destination? {
+  destination = Destination.parse(request) catch _ { return none }
+
+  // With no port, it would get past every pattern that has one.
+  if destination.port is none { return none }
+  if policy.lookup(destination)?.outcome == :allow { destination } else { none }
+}
+
+test "a proxy" {
+  var policy = PatternTable<Action>.new()
+  policy.add("*.example.com:443", :allow)
+  policy.add("!ads.example.com", :deny)
+  policy.add("10.0.0.0/8:8000-8099", :allow)
+  policy.add("10.0.0.1", :deny)
+
+  expect route(policy, "HTTPS://WWW.Example.com./a?b")?.text() == "www.example.com:443"
+  expect route(policy, "[::ffff:10.1.2.3]:8080")?.text() == "10.1.2.3:8080"
+  expect route(policy, "http://www.example.com/") is none
+  expect route(policy, "ads.example.com:443") is none
+  expect route(policy, "10.0.0.1:8080") is none
+  expect route(policy, "https://www.example.com@evil.com/") is none
+}
+```
+
+Connect to the destination that was returned, and not to the text of the request. It prints as its normal name or address, and then any `:port`. IPv6 prints as RFC 5952 says, always in brackets. Addresses and networks have the types `addr.Addr` and `addr.Net`.
+
+- A name is read as `Host.parse` reads it.
+- IPv4 is four decimal numbers in ASCII, without leading zeros, so `127.1` is refused. A trailing dot is ignored.
+- IPv6 needs brackets in a URL or before a port, so `::1:80` is an address with no port. Zones are refused. `::ffff:10.0.0.1` is `10.0.0.1`.
+- A port is 1 to 65535, without leading zeros.
+- A URL begins with `http://` or `ws://` (port 80 by default), or `https://` or `wss://` (443). Its host and port end at the first `/`, `?` or `#`, and can't have `@`, `\`, `%` or whitespace. The rest is ignored.
+
+**Limits**
+- Names are never resolved. Denying `127.0.0.0/8` doesn't deny `localhost`, or any other name that points there. To stop those, resolve the name yourself, and look up the address that you'll connect to as well.
+- NAT64 and 6to4 addresses count as IPv6, so `10.0.0.0/8` matches neither `64:ff9b::10.0.0.1` nor `2002:a00:1::`. Give `64:ff9b::/96` and `2002::/16` patterns of their own.
+- `*:25` loses to any closer host part. If `*:25` denies and `*.a.com` allows, `mail.a.com:25` is allowed, until you add `*.a.com:25`.
+- Names, networks and single ports are hashed, but the ranges of one host part are searched in turn. With the most that one can have, about 65,000, a lookup takes about 0.1 ms, and adding them all takes a few seconds.
 
 ## Rules
 A suffix list has the format of the Public Suffix List, with one rule on each line and comments that begin with `//`. The package doesn't come with a list.
@@ -53,15 +100,22 @@ A list with no rules is refused. If you want only the top-level names to be shar
 | `a.com` | a.com is a shared suffix | Matches just a.com |
 | `*.a.com` | Each name that's one label under a.com is a shared suffix | Matches every name under a.com, at any depth, but not a.com |
 | `!b.a.com` | b.a.com has one owner, despite the wildcard | Matches b.a.com and every name under it |
-| `*` | Each top-level name is a shared suffix, even without this rule | Matches every name |
+| `*` | Each top-level name is a shared suffix, even without this rule | Matches every name and every address |
+| `10.0.0.1`, `::1` | Refused | Matches just that address |
+| `10.0.0.0/8`, `2001:db8::/32` | Refused | Matches every address in that network |
+| `*:25`, `!a.com:8000-8099`, `[2001:db8::]/32:443` | Refused | Matches as its host part does, but only with that port, or one in that inclusive range |
 
 In a suffix list, an exception beats the wildcards above it, and otherwise the longest suffix wins.
 
-In a pattern table, an exact pattern wins. Failing that, the longest exception wins, and failing that, the longest wildcard. So a wildcard at or under an exception's domain never wins: with `!ads.x.com` in the table, `*.cdn.ads.x.com` has no effect. To open part of that domain again, add a longer exception, such as `!cdn.ads.x.com`, or an exact pattern, with the outcome that you want.
+A pattern without ports matches any port, or none. A network can't have bits set after its prefix. `::ffff:10.0.0.0/104` is `10.0.0.0/8`, but an IPv6 network wider than /96, such as `::/0`, matches no IPv4 address.
+
+Of the patterns that match, port included, the host part decides first. For a name, an exact pattern wins. Failing that, the longest exception wins, and failing that, the longest wildcard. So a wildcard never wins where an exception matches: with `!ads.x.com` in the table, `*.cdn.ads.x.com` has no effect. To open part of that domain again, add a longer exception, such as `!cdn.ads.x.com`, or an exact pattern, with the outcome that you want.
+
+For an address, the smallest network wins, and `*` comes last. Among patterns with the same host part, the narrowest range wins, and the one without ports comes last. Their ranges may be apart or one inside the other, but `add` refuses any other overlap, and names a pattern that's in the way.
 
 The order of the rules never changes a suffix or an outcome.
 
-A pattern gets a warning if it covers a shared suffix. That includes `*.amazonaws.com` when the list only has `s3.amazonaws.com`.
+A pattern gets a warning if it covers a shared suffix. That includes `*.amazonaws.com` when the list only has `s3.amazonaws.com`. A network of several addresses gets one unless it's local, which means within `10.0.0.0/8`, `127.0.0.0/8`, `169.254.0.0/16`, `172.16.0.0/12`, `192.168.0.0/16`, `fc00::/7` or `fe80::/10`. Its `shared_domain` is none. Ports make no difference to a warning.
 
 ## What's proved
 **Names and rules**
@@ -69,9 +123,14 @@ A pattern gets a warning if it covers a shared suffix. That includes `*.amazonaw
 - No host, suffix rule or pattern has a label that begins with `xn--` and ends with a hyphen, however it was spelled.
 - A well-formed ASCII name is refused only if it has such a label, or ends in a decimal or hexadecimal number.
 - A rule's kind is the one that its `*.` or `!` says, and the name after that is read just as a host's is.
-- Two ASCII spellings of a host, a suffix rule or a pattern that differ only in letter case and a trailing dot give the same result, or are both refused.
+- Two ASCII spellings of a host, a suffix rule or a pattern's name that differ only in letter case and a trailing dot give the same result, or are both refused.
 - One trailing dot makes no difference to a Unicode name or rule either, whether it's `.`, `。`, `．` or `｡`.
 - Each of those four folds to a dot, and no other character folds to anything that has one. The steps that then turn the folded text into labels are only tested.
+
+**Destinations**
+- Every destination's printed form reads back as that destination.
+- No destination or pattern holds an IPv4 address or network in its IPv6 form.
+- The text of a port is accepted exactly when it's 1 to 65535 in ASCII digits without leading zeros, and gives that number. A range is one of those, or two that are in order.
 
 **Suffix lists**
 - A list has the rule of every line of its text, and no other rules. It has at least one.
@@ -82,19 +141,22 @@ A pattern gets a warning if it covers a shared suffix. That includes `*.amazonaw
 - A host inside a name that's registered under a shared suffix never shares an owner with a host outside that name.
 
 **Pattern tables**
-- `closest` finds a pattern exactly when one matches, and that's the exact one, or else the longest exception, or else the longest wildcard. The order of the table doesn't change the outcome.
-- A host that an exception matches never gets a wildcard's outcome.
-- `add` stores the pattern and its outcome. If the pattern is bad or is there already, it fails and changes nothing.
-- If a pattern gets no warning, any two different hosts that it matches share an owner.
-- Each warning names a domain that its pattern covers, and under which the list says that unrelated owners have names. Warnings come in the table's order, and no pattern gets two.
+- `lookup` finds a pattern exactly when one matches, and it's closer than every other that does, in the order given above. The order of the table doesn't change the outcome. `closest` gives a host the outcome of that name with no port.
+- No destination gets the outcome of a pattern whose range lacks its port, or whose network lacks its address. No name gets a network's, and no address gets that of a pattern for names other than `*`.
+- A destination that an exception matches, port included, never gets a wildcard's outcome.
+- `add` stores the pattern and its outcome. It fails exactly when the pattern is bad, is there already or partly overlaps another, and then changes nothing. An overlap's error names a pattern that it overlaps.
+- If a pattern gets no warning, any two different hosts that it matches share an owner, and any two different addresses are in one local network. The list of local networks is only tested.
+- Each warning about names gives a domain that its pattern covers, and under which the list says that unrelated owners have names. Warnings come in the table's order, and no pattern gets two.
 
 No index or sum in the package's own code can fail, outside the Punycode encoder. Those in it are checked at run time.
 
-The proofs cover calls that return, and rely on what Stet's own libraries claim, such as how text is split into lines and words. The table's proofs are checked with Int as the outcome. proved.stet has the laws that span several calls.
+The proofs cover calls that return, and rely on what Stet's own libraries claim, such as how text is split into lines and words, and how addresses are read and printed. The table's proofs are checked with Int as the outcome. proved.stet and destinations/round_trip.stet have the laws that span several calls.
 
 ## What's only tested
 - Converting a Unicode name to ASCII, including its letter case, the characters that are refused, and Punycode. For such a name or rule, the proofs start from what the conversion returned.
-- Which reason is given for a refused name, and the wording of errors and warnings.
+- Finding a URL's host and port, and which other spellings of a destination are accepted, and as what. A lookup sees only the destination that was read, so spellings that read alike get one outcome.
+- Splitting a pattern into its parts, reading its address and prefix length, and printing it.
+- Which reason is given for a refused name, destination or bad pattern, and the wording of errors and warnings.
 - Speed.
 
-tests/model.tests compares suffixes, patterns and warnings with a slow model, on generated rules. test/uts46.py compares every Unicode character with the table in Python's `idna` package, and is skipped if that's missing or has another version of Unicode. tests/long_names.tests tries each call with rules and hosts of a megabyte, and test/large.stet runs 400,000 rules, 200,000 patterns and names of several megabytes.
+tests/model.tests compares suffixes, patterns and warnings with a slow model, on generated rules, and tests/destination_model.tests compares tables of ports and networks with another. test/uts46.py compares every Unicode character with the table in Python's `idna` package, and is skipped if that's missing or has another version of Unicode. tests/long_names.tests tries each call with rules and hosts of a megabyte, and test/large.stet runs 400,000 rules, 200,000 patterns and names of several megabytes. test/large_destinations.stet runs 200,000 each of names, IPv4 networks and IPv6 networks, all with ports.

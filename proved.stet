@@ -180,6 +180,7 @@ pub proof fn no_warning_means_local(
   pattern = patterns.entries[at].pattern
   if is_narrow(pattern, list) and pattern.hosts is :network(network) {
     if local_networks.first_where(local => local.contains_net(network)) is some(local) {
+      // Both addresses are in the local network that has the pattern's.
       wider_network_has_address(local, network, a)
       wider_network_has_address(local, network, b)
     } else {

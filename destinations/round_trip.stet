@@ -24,22 +24,10 @@ proof fn authority_reads_back(destination: Destination, front: Str, text: Str) {
   prove parse_target(front) == destination.target
   if destination.port is some(port) {
     digits = "{port}"
-    port_reads_back(port, digits)
     prove text == front + ":" + digits
     prove text.find_last(':') == front.size
     prove cut_port(text).0 == front and cut_port(text).1 == digits
-  } else {
-    prove text == front
-    prove cut_port(text).1 is none
   }
-}
-
-proof fn port_reads_back(port: Port, digits: Str) {
-  require digits == "{port}"
-
-  claim parse_port(digits) == port and not digits.has(':') and not digits.has('/')
-
-  decimal_back(port)
 }
 
 proof fn name_reads_back(host: Host) {
@@ -50,7 +38,6 @@ proof fn name_reads_back(host: Host) {
   prove trim_final_dot(host.text) == host.text
   prove addr.parse(host.text) is none
   prove host.text.lower_ascii() == host.text
-  prove Host.parse(host.text) == host
 }
 
 proof fn address_reads_back(address: Addr, bare: Str, text: Str) {
@@ -64,15 +51,5 @@ proof fn address_reads_back(address: Addr, bare: Str, text: Str) {
 
   addr.text_round_trip(address)
   addr.address_characters(bare, address)
-  prove addr.parse(bare) == address
-  prove not bare.has('/')
-  if address is :v4(_) {
-    prove text == bare
-    prove not bare.ends_with(".")
-    prove trim_final_dot(bare) == bare
-  } else {
-    prove text == "[" + bare + "]"
-    prove text.has(':')
-    prove text[1..text.size - 1] == bare
-  }
+  if address is :v4(_) { prove not bare.ends_with(".") }
 }

@@ -8,7 +8,7 @@ None.
 2. In a suffix list, an exception beats only the wildcards above it, and otherwise the longest suffix wins. A longer rule under the exception still wins, or many owners would look like one.
 3. Letter case, and a trailing dot on a name or an IPv4 address, never change the answer, in a host, a destination, a suffix rule or a pattern.
 4. Two people who registered different names under a shared suffix are never taken for one owner.
-5. A destination gets the outcome of the closest pattern that matches it, port included, whatever the order of the table. The host part decides first. For a name that's an exact one, failing that the longest exception, and failing that the longest wildcard. For an address it's the smallest network, with `*` last. Then the narrowest range of ports wins, and the pattern without ports comes last. A plain host is a destination with no port.
+5. A destination gets the outcome of the closest pattern that matches it, port included, whatever the order of the table. The host part decides first. For a name that's an exact one, failing that the longest exception, and failing that the longest wildcard. In a table that covers www names, the exact `a.com` also matches `www.a.com`, after `www.a.com` and `!www.a.com`, and before the other exceptions. For an address it's the smallest network, with `*` last. Then the narrowest range of ports wins, and the pattern without ports comes last. A plain host is a destination with no port.
 6. A pattern that gets no warning never matches the hosts of two owners, nor two addresses unless both are in a private, loopback or link-local network.
 7. A suffix list that's accepted has every rule of its text, since a dropped rule makes many owners look like one.
 8. In a table, a destination that an exception matches, port included, never gets a wildcard's outcome, whatever the order of the table.
@@ -17,6 +17,7 @@ None.
 11. Every accepted spelling of one destination gets the same outcome, and its printed form reads back as that destination.
 12. A pattern never matches a port outside its range, or an address outside its network. Only `*` matches both names and addresses.
 13. A table never has a pattern twice, nor two ranges for one host part that overlap while neither contains the other.
+14. A table covers www names only if that's asked for when it's made. The option changes a lookup only for a name whose first label is `www`, and only by giving it an exact pattern for the rest of that name.
 
 ## Other rules
 - A label may hold underscores, and may begin or end with a hyphen, apart from rule 9. A name that breaks that rule and has another fault is refused for the other one.
@@ -31,7 +32,8 @@ None.
 - A line of a suffix list ends with LF, CR LF or a lone CR. A comment with any other line break in it (VT, FF, U+0085, U+2028 or U+2029) is refused, since it could hide rules.
 - A star can only be a rule's whole first label. A suffix list refuses a line with two rules, and an exception for a top-level name, but accepts a rule that's repeated.
 - The pattern `*.` is `*`, so it matches every destination, and gets its warning.
-- A pattern gets its warning even if closer patterns cover all but one of its owners. An exact pattern never gets one.
+- A pattern gets its warning even if closer patterns cover all but one of its owners.
+- An exact pattern gets a warning only in a table that covers www names, and then exactly when its name and its www name don't share an owner, as with `github.io` or `localhost`. Rule 6 needs that. The pattern still matches both.
 - If a pattern covers several shared domains, its warning names one of them, and which one can depend on the order of the suffix list.
 - The trailing dot goes before a port or a prefix length, as in `a.com.:25` and `10.0.0.0./8`. After an IPv4 address it may be any of the four dots that can end a name. An IPv6 address can't have one, even if it ends in dotted form.
 - An IPv6 network's brackets go around the address alone, so `[2001:db8::/32]` is refused.

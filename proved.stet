@@ -59,14 +59,15 @@ pub proof fn list_order_is_ignored(a: SuffixList, b: SuffixList, host: Host) {
   claim a.suffix(host) == b.suffix(host)
 }
 
-// Two tables with the same entries give a destination or a host the same outcome, whatever their
-// order.
+// Two tables with the same entries and option give a destination or a host the same outcome,
+// whatever their order.
 pub proof fn table_order_is_ignored(
   a: PatternTable<Int>,
   b: PatternTable<Int>,
   destination: Destination,
   host: Host,
 ) {
+  require a.covers_www == b.covers_www
   require every entry in a.entries { b.entries.has(entry) }
   require every entry in b.entries { a.entries.has(entry) }
 
@@ -135,8 +136,8 @@ pub proof fn no_warning_means_one_owner(
   ports: (Port?, Port?),
 ) {
   require at < patterns.entries.size
-  require matches(patterns.entries[at].pattern, :name(a), ports.0)
-  require matches(patterns.entries[at].pattern, :name(b), ports.1)
+  require matches(patterns.entries[at].pattern, :name(a), ports.0, patterns.covers_www)
+  require matches(patterns.entries[at].pattern, :name(b), ports.1, patterns.covers_www)
 
   claim if patterns.warnings(list).all(warning => warning.pattern != patterns.entries[at].pattern) {
     a == b or list.same_owner(a, b)
@@ -151,7 +152,9 @@ pub proof fn no_warning_means_one_owner(
 
 // No rule lies inside a narrow pattern, so each of its hosts has the owner of the pattern's domain.
 proof fn narrow_pattern_has_one_owner(pattern: Rule, list: SuffixList, host: Host) {
-  require is_narrow_rule(pattern, list) and pattern.kind != :exact and matches_name(pattern, host)
+  require is_narrow_rule(pattern, list)
+    and pattern.kind != :exact
+    and matches_name(pattern, host, false)
 
   claim is_within(pattern.domain, list.suffix(host)) and list.suffix(host) != pattern.domain
   claim list.registrable(host) is some(name) and is_within(pattern.domain, name)
@@ -167,8 +170,8 @@ pub proof fn no_warning_means_local(
   ports: (Port?, Port?),
 ) {
   require at < patterns.entries.size
-  require matches(patterns.entries[at].pattern, :address(a), ports.0)
-  require matches(patterns.entries[at].pattern, :address(b), ports.1)
+  require matches(patterns.entries[at].pattern, :address(a), ports.0, patterns.covers_www)
+  require matches(patterns.entries[at].pattern, :address(b), ports.1, patterns.covers_www)
 
   claim if patterns.warnings(list).all(warning => warning.pattern != patterns.entries[at].pattern) {
     a == b or any local in local_networks {
@@ -210,7 +213,8 @@ pub proof fn warning_means_many_owners(
   require warning.shared_domain == parent(a.text) and warning.shared_domain == parent(b.text)
   require list.is_excepted(a.text) or not list.has_exception_under(parent(a.text))
 
-  claim matches(warning.pattern, :name(a), port) and matches(warning.pattern, :name(b), port)
+  claim matches(warning.pattern, :name(a), port, false)
+    and matches(warning.pattern, :name(b), port, false)
   claim not list.same_owner(a, b)
 }
 

@@ -37,6 +37,9 @@ pub spec fn is_parent(domain: [u8], child: [u8]) -> Bool {
     and every i in 0..child.size - domain.size - 1 { child[i] != '.' }
 }
 
+// Whether `name` is `domain` with the one label "www" in front.
+pub spec fn is_www_name(name: Str, domain: Str) -> Bool { name == "www." + domain }
+
 // Going from a name to its parent skips none of the domains that it's within.
 pub proof fn parent_skips_nothing(name: Str, current: Str) {
   require is_within(name, current)

@@ -9,7 +9,7 @@ import ../destinations/networks { bit_count, is_normal, network_text, unmapped_n
 import ../destinations/ports {
   Port, PortRange, allows, clashes, cut_port, is_narrower, parse_decimal, parse_port, spells_number,
 }
-import ../names/domains { is_within }
+import ../names/domains { is_within, is_www_name }
 import ../names/hosts { Host, HostError }
 import ../names/idna { trim_final_dot }
 import ./rules { Kind, Rule }
@@ -139,18 +139,18 @@ proof fn no_rule_is_an_address(spelling: Str) {
   }
 }
 
-pub spec fn matches(pattern: Pattern, target: Target, port: Port?) -> Bool {
+pub spec fn matches(pattern: Pattern, target: Target, port: Port?, covers_www: Bool) -> Bool {
   allows(pattern.ports, port) and match (pattern.hosts, target) {
-    (:names(rule), :name(host)) => matches_name(rule, host)
+    (:names(rule), :name(host)) => matches_name(rule, host, covers_www)
     (:names(rule), :address(_)) => rule.kind == :wildcard and rule.domain == ""
     (:network(network), :address(address)) => network.contains_exact(address)
     (:network(_), :name(_)) => false
   }
 }
 
-pub spec fn matches_name(rule: Rule, host: Host) -> Bool {
+pub spec fn matches_name(rule: Rule, host: Host, covers_www: Bool) -> Bool {
   match rule.kind {
-    :exact => host.text == rule.domain
+    :exact => host.text == rule.domain or (covers_www and is_www_name(host.text, rule.domain))
     :wildcard => is_within(host.text, rule.domain) and host.text != rule.domain
     :exception => is_within(host.text, rule.domain)
   }
@@ -167,12 +167,14 @@ pub spec fn is_closer(a: Pattern, b: Pattern) -> Bool {
   }
 }
 
-// Compares two rules that match one host: first by kind, and then by length.
+// Compares two rules that match one host: first by kind, and then by length. But !www.a.com beats
+// a.com, which is the only way for an exception to be longer than an exact rule that matches too.
 spec fn is_closer_rule(a: Rule, b: Rule) -> Bool {
-  if a.kind == b.kind {
-    a.domain.size > b.domain.size
-  } else {
-    a.kind == :exact or b.kind == :wildcard
+  if a.kind == b.kind { return a.domain.size > b.domain.size }
+  match (a.kind, b.kind) {
+    (:exact, :exception) => a.domain.size >= b.domain.size
+    (:exception, :exact) => a.domain.size > b.domain.size
+    else => b.kind == :wildcard
   }
 }
 

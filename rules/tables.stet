@@ -29,6 +29,7 @@ pub data Entry<Outcome: Owned> { pattern: Pattern, outcome: Outcome }
 // Any of them may end with a port or a range, such as :443 or :8000-8099.
 pub type PatternTable<Outcome: Owned> {
   pub readonly entries: List<Entry<Outcome>>,
+  pub readonly covers_www: Bool,
   names: RuleMap<PortMap>,
   networks: NetworkMap<PortMap>,
 }
@@ -62,15 +63,18 @@ pub type PatternTable<Outcome: Owned> {
     }
   }
 
-pub fn PatternTable.new() -> PatternTable<Outcome> {
-  claim result.entries.is_empty()
+// With `covers_www`, each exact name pattern also matches its name with the one label "www" in
+// front.
+pub fn PatternTable.new(covers_www: Bool = false) -> PatternTable<Outcome> {
+  claim result.entries.is_empty() and result.covers_www == covers_www
 
-  PatternTable { entries: [], names: RuleMap.new(), networks: NetworkMap.new() }
+  PatternTable { entries: [], covers_www, names: RuleMap.new(), networks: NetworkMap.new() }
 }
 
 // Refuses a pattern that the table has in any spelling, or whose range partly overlaps another for
 // the same host part, since the order of the two could then decide the outcome.
 pub fn PatternTable.add(edit self, pattern: Str, take outcome: Outcome) fails PatternError {
+  claim @covers_www == old @covers_www
   claim if fails { identical(self, old self) }
   claim if Pattern.parse(pattern) returns parsed {
     fails == (old @entries).any(entry => conflicts(entry.pattern, parsed))
@@ -127,7 +131,8 @@ pub fn PatternTable.lookup(self, destination: Destination) -> read Entry<Outcome
   spec target = destination.target
   spec port = destination.port
 
-  claim (result is none) == every entry in @entries { not matches(entry.pattern, target, port) }
+  claim (result is none)
+    == every entry in @entries { not matches(entry.pattern, target, port, @covers_www) }
   claim if result is some(chosen) {
     any at, entry in @entries { identical(entry, chosen) and @is_closest(at, target, port) }
   }
@@ -145,7 +150,7 @@ pub fn PatternTable.closest(self, host: Host) -> read Entry<Outcome>? {
   from self
 
   claim (result is none)
-    == every entry in @entries { not matches(entry.pattern, :name(host), none) }
+    == every entry in @entries { not matches(entry.pattern, :name(host), none, @covers_www) }
   claim if result is some(chosen) {
     any at, entry in @entries {
       identical(entry, chosen) and @is_closest(at, :name(host), none)
@@ -159,10 +164,16 @@ pub fn PatternTable.closest(self, host: Host) -> read Entry<Outcome>? {
 fn PatternTable.find_name(self, host: Host, port: Port?) -> Size? {
   claim match result {
     some(at) => @is_closest(at, :name(host), port)
-    none => every entry in @entries { not matches(entry.pattern, :name(host), port) }
+    none => every entry in @entries { not matches(entry.pattern, :name(host), port, @covers_www) }
   }
 
   if @find_rule(:exact, host.text, port) is some(i) { return i }
+
+  // A site's pattern comes after those that are written for its www name, and before all the rest.
+  if @covers_www and host.text.strip_prefix("www.") is some(site) {
+    if @find_rule(:exception, host.text, port) is some(i) { return i }
+    if @find_rule(:exact, site, port) is some(i) { return i }
+  }
 
   // The first wildcard that's found is the longest, but an exception further up still beats it.
   var rest: Str = host.text, wildcard: Size? = none
@@ -170,20 +181,21 @@ fn PatternTable.find_name(self, host: Host, port: Port?) -> Size? {
     decreases rest.size
     invariant is_within(host.text, rest)
     invariant every entry in @entries {
-      if matches(entry.pattern, :name(host), port) and entry.pattern.hosts is :names(rule) {
+      if matches(entry.pattern, :name(host), port, @covers_www)
+          and entry.pattern.hosts is :names(rule) {
         if rule.kind == :exception { rule.domain.size <= rest.size }
       }
     }
 
     invariant if wildcard is some(i) {
       i < @entries.size
-        and matches(@entries[i].pattern, :name(host), port)
+        and matches(@entries[i].pattern, :name(host), port, @covers_www)
         and @entries[i].pattern.hosts is :names(rule)
         and rule.kind == :wildcard
     }
 
     invariant every at, entry in @entries {
-      if matches(entry.pattern, :name(host), port)
+      if matches(entry.pattern, :name(host), port, @covers_www)
           and entry.pattern.hosts is :names(rule)
           and rule.kind == :wildcard {
         match wildcard {
@@ -206,7 +218,9 @@ fn PatternTable.find_name(self, host: Host, port: Port?) -> Size? {
 fn PatternTable.find_address(self, address: Addr, port: Port?) -> Size? {
   claim match result {
     some(at) => @is_closest(at, :address(address), port)
-    none => every entry in @entries { not matches(entry.pattern, :address(address), port) }
+    none => every entry in @entries {
+      not matches(entry.pattern, :address(address), port, @covers_www)
+    }
   }
 
   for length in reverse 0..bit_count(address) + 1 {
@@ -233,9 +247,9 @@ pub fn PatternTable.warnings(self, suffixes: SuffixList) -> List<Warning> {
 // Whether the pattern at this position matches, and is closer than every other that does.
 pub spec fn PatternTable.is_closest(self, at: Int, target: Target, port: Port?) -> Bool {
   0 <= at < @entries.size
-    and matches(@entries[at].pattern, target, port)
+    and matches(@entries[at].pattern, target, port, @covers_www)
     and every i, entry in @entries {
-      if i != at and matches(entry.pattern, target, port) {
+      if i != at and matches(entry.pattern, target, port, @covers_www) {
         is_closer(@entries[at].pattern, entry.pattern)
       }
     }

@@ -1,6 +1,6 @@
 // Each pattern's outcome is its own spelling.
-fn table_of(patterns: Str) -> PatternTable<Text> {
-  var result = PatternTable<Text>.new()
+fn table_of(patterns: Str, covers_www: Bool = false) -> PatternTable<Text> {
+  var result = PatternTable<Text>.new(covers_www)
   for pattern in patterns.words() { result.add(pattern, pattern) }
   result
 }
@@ -10,10 +10,10 @@ fn winner(patterns: Str, name: Str) -> Text? {
 }
 
 // The normal form of the pattern that a destination gets, which is the same in either order.
-fn pattern_for(patterns: Str, spelling: Str) -> Text? {
+fn pattern_for(patterns: Str, spelling: Str, covers_www: Bool = false) -> Text? {
   destination = Destination.parse(spelling)
-  forward = table_of(patterns)
-  backward = table_of(patterns.words().list().reversed().join(" "))
+  forward = table_of(patterns, covers_www)
+  backward = table_of(patterns.words().list().reversed().join(" "), covers_www)
   expect forward.lookup(destination)?.outcome == backward.lookup(destination)?.outcome
   forward.lookup(destination).map(entry => "{entry.pattern}")
 }
@@ -164,4 +164,83 @@ test "a network is a duplicate in any spelling" {
   }
 
   expect patterns.lookup(Destination.parse(each("11.0.0.1", "a.com:443"))) is none
+}
+
+fn www_pattern_for(patterns: Str, spelling: Str) -> Text? {
+  pattern_for(patterns, spelling, covers_www: true)
+}
+
+test "with the option, a site's pattern covers its www name and no other" {
+  patterns = table_of("example.com Bücher.de", covers_www: true)
+  covered = Host.parse(each("example.com", "www.example.com", "WWW.Example.com."))
+  expect patterns.closest(covered)?.outcome == "example.com"
+
+  other = each(
+    "www.www.example.com",
+    "www2.example.com",
+    "wwwexample.com",
+    "a.www.example.com",
+    "mail.example.com",
+  )
+
+  expect patterns.closest(Host.parse(other)) is none
+  expect patterns.entries.map(entry => "{entry.pattern}") == ["example.com", "xn--bcher-kva.de"]
+}
+
+test "a destination keeps its www, and gets the pattern that was added" {
+  url = "https://www.bücher.de/"
+  expect Destination.parse(url).text() == "www.xn--bcher-kva.de:443"
+  expect www_pattern_for("example.com Bücher.de", url) == "xn--bcher-kva.de"
+  expect www_pattern_for("a.com", "ｗｗｗ。a.com") == "a.com"
+}
+
+test "the option is off unless it's asked for" {
+  var patterns = PatternTable<Text>.new()
+  for pattern in ["example.com", "*"] { patterns.add(pattern, pattern) }
+  expect patterns.closest(Host.parse("example.com"))?.outcome == "example.com"
+  expect patterns.closest(Host.parse("www.example.com"))?.outcome == "*"
+}
+
+test "the option goes one way, and is only for exact names" {
+  patterns = "www.a.com 10.0.0.1"
+  expect www_pattern_for(patterns, each("www.a.com", "www.www.a.com")) == "www.a.com"
+  expect www_pattern_for(patterns, "a.com") is none
+  expect www_pattern_for(patterns, "10.0.0.1:80") == "10.0.0.1"
+  expect Destination.parse("www.10.0.0.1") fails :bad_address
+  expect www_pattern_for("*.www.a.com !www.www.a.com", each("a.com", "www.a.com")) is none
+}
+
+test "www may be a whole name" {
+  expect www_pattern_for("www *", each("www", "www.www")) == "www"
+  expect www_pattern_for("com *", "www") == "*"
+}
+
+test "a pattern's ports apply to its www name" {
+  patterns = "a.com:443 a.com:1-1024 *.a.com"
+  expect www_pattern_for(patterns, "https://www.a.com/") == "a.com:443"
+  expect www_pattern_for(patterns, "http://www.a.com/") == "a.com:1-1024"
+  expect www_pattern_for(patterns, each("www.a.com:8080", "www.a.com", "mail.a.com:443"))
+    == "*.a.com"
+  expect www_pattern_for(patterns, "a.com:8080") is none
+}
+
+test "a site and its www name are different host parts" {
+  patterns = "a.com:80 a.com:85-95 www.a.com:80-90"
+  expect www_pattern_for(patterns, each("www.a.com:80", "www.a.com:90")) == "www.a.com:80-90"
+  expect www_pattern_for(patterns, each("www.a.com:91", "a.com:90")) == "a.com:85-95"
+  expect www_pattern_for(patterns, "a.com:80") == "a.com:80"
+
+  var policy = table_of(patterns, covers_www: true)
+  expect policy.add("A.com.:80", "") fails PatternError { problem: :duplicate, .. }
+}
+
+test "a site's pattern loses to the exception for its www name, and beats the others" {
+  patterns = "!x.com shop.x.com !www.shop.x.com:25"
+  expect www_pattern_for(patterns, each("www.shop.x.com:443", "www.shop.x.com", "shop.x.com:25"))
+    == "shop.x.com"
+  expect www_pattern_for(patterns, "www.shop.x.com:25") == "!www.shop.x.com:25"
+  expect www_pattern_for(patterns, each("cdn.shop.x.com", "www.x.com")) == "!x.com"
+  expect www_pattern_for("a.com !a.com", "www.a.com") == "a.com"
+  expect www_pattern_for("a.com:25 !www.a.com", "www.a.com:25") == "!www.a.com"
+  expect www_pattern_for("www.a.com !www.a.com", each("www.a.com", "www.www.a.com")) == "www.a.com"
 }

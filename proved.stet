@@ -144,7 +144,9 @@ pub proof fn no_warning_means_one_owner(
   }
 
   pattern = patterns.entries[at].pattern
-  if is_narrow(pattern, list) and pattern.hosts is :names(rule) and rule.kind != :exact {
+  if is_narrow(pattern, list, patterns.covers_www)
+      and pattern.hosts is :names(rule)
+      and rule.kind != :exact {
     narrow_pattern_has_one_owner(rule, list, a)
     narrow_pattern_has_one_owner(rule, list, b)
   }
@@ -152,7 +154,7 @@ pub proof fn no_warning_means_one_owner(
 
 // No rule lies inside a narrow pattern, so each of its hosts has the owner of the pattern's domain.
 proof fn narrow_pattern_has_one_owner(pattern: Rule, list: SuffixList, host: Host) {
-  require is_narrow_rule(pattern, list)
+  require is_narrow_rule(pattern, list, false)
     and pattern.kind != :exact
     and matches_name(pattern, host, false)
 
@@ -181,7 +183,7 @@ pub proof fn no_warning_means_local(
   }
 
   pattern = patterns.entries[at].pattern
-  if is_narrow(pattern, list) and pattern.hosts is :network(network) {
+  if is_narrow(pattern, list, patterns.covers_www) and pattern.hosts is :network(network) {
     if local_networks.first_where(local => local.contains_net(network)) is some(local) {
       // Both addresses are in the local network that has the pattern's.
       wider_network_has_address(local, network, a)
@@ -198,23 +200,25 @@ proof fn wider_network_has_address(outer: Net, inner: Net, address: Addr) {
   claim shares_prefix(outer.first, outer.prefix_length, address)
 }
 
-// No warning about names is a false alarm. Its pattern matches any two names that are one label
-// under its shared domain, and they have no owner in common. If an exception is all that makes the
-// domain shared, one of the two has to be that exception.
+// No warning about a wildcard or an exception is a false alarm. Its pattern matches any two names
+// that are one label under its shared domain, and they have no owner in common. If an exception is
+// all that makes the domain shared, one of the two has to be that exception.
 pub proof fn warning_means_many_owners(
   warning: Warning,
   list: SuffixList,
   a: Host,
   b: Host,
   port: Port?,
+  covers_www: Bool,
 ) {
-  require is_justified(warning, list) and allows(warning.pattern.ports, port)
+  require is_justified(warning, list, covers_www) and allows(warning.pattern.ports, port)
+  require not covers_www or (warning.pattern.hosts is :names(rule) and rule.kind != :exact)
   require a != b
   require warning.shared_domain == parent(a.text) and warning.shared_domain == parent(b.text)
   require list.is_excepted(a.text) or not list.has_exception_under(parent(a.text))
 
-  claim matches(warning.pattern, :name(a), port, false)
-    and matches(warning.pattern, :name(b), port, false)
+  claim matches(warning.pattern, :name(a), port, covers_www)
+    and matches(warning.pattern, :name(b), port, covers_www)
   claim not list.same_owner(a, b)
 }
 

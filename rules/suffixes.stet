@@ -259,6 +259,12 @@ internal fn SuffixList.is_suffix(self, domain: Str) -> Bool {
   above == "" or @rules.has(:wildcard, above)
 }
 
+internal fn SuffixList.has_exception(self, domain: Str) -> Bool {
+  claim result == @is_excepted(domain)
+
+  @rules.has(:exception, domain)
+}
+
 // Whether a rule makes this very name a suffix. A top-level name needs no rule.
 pub spec fn SuffixList.is_shared(self, domain: Str) -> Bool {
   has_wildcard = parent(domain) == "" or @has_rule(:wildcard, parent(domain))

@@ -237,11 +237,12 @@ fn PatternTable.find_rule(self, kind: Kind, domain: Str, port: Port?) -> Size? {
 // Returns a warning for each pattern that spans many owners, in the table's order. It does so even
 // if closer patterns cover all but one of them. Each call reads the whole suffix list.
 pub fn PatternTable.warnings(self, suffixes: SuffixList) -> List<Warning> {
-  claim result.map(warning => warning.pattern)
-    == @entries.map(entry => entry.pattern).filter(pattern => not is_narrow(pattern, suffixes))
-  claim every warning in result { is_justified(warning, suffixes) }
+  claim result.map(warning => warning.pattern) == @entries
+    .map(entry => entry.pattern)
+    .filter(pattern => not is_narrow(pattern, suffixes, @covers_www))
+  claim every warning in result { is_justified(warning, suffixes, @covers_www) }
 
-  find_warnings(@entries.map(entry => entry.pattern), suffixes)
+  find_warnings(@entries.map(entry => entry.pattern), suffixes, @covers_www)
 }
 
 // Whether the pattern at this position matches, and is closer than every other that does.

@@ -4,7 +4,7 @@ must only panic explicitly
 
 import addr { Net }
 import ../destinations/networks { is_one_address }
-import ../names/domains { is_within, parent, parent_skips_nothing }
+import ../names/domains { is_within, is_www_name, parent, parent_skips_nothing }
 import ./patterns { Pattern }
 import ./rules { Rule }
 import ./suffixes { SuffixList }
@@ -17,6 +17,10 @@ pub Warning is Shown {
   fn text(self) -> Text {
     domain = @shared_domain else return "{@pattern} may span many owners"
     if domain == "" { return "{@pattern} spans every owner" }
+    if @pattern.hosts is :names(rule) and rule.kind == :exact {
+      return "{@pattern} also matches www.{rule.domain}, which may have another owner"
+    }
+
     "{@pattern} spans many owners, who have names under {domain}"
   }
 }
@@ -27,25 +31,27 @@ pub const local_networks: List<Net> = [
   "fe80::/10",
 ].map(text => addr.parse_net(text) else panic("each of these is a network"))
 
-pub fn find_warnings(patterns: [Pattern], list: SuffixList) -> List<Warning> {
+pub fn find_warnings(patterns: [Pattern], list: SuffixList, covers_www: Bool) -> List<Warning> {
   claim result.map(warning => warning.pattern)
-    == patterns.filter(pattern => not is_narrow(pattern, list))
+    == patterns.filter(pattern => not is_narrow(pattern, list, covers_www))
 
   claim every pattern in patterns {
-    is_narrow(pattern, list) or any warning in result { warning.pattern == pattern }
+    is_narrow(pattern, list, covers_www) or any warning in result { warning.pattern == pattern }
   }
 
   claim every warning in result {
-    patterns.has(warning.pattern) and not is_narrow(warning.pattern, list)
+    patterns.has(warning.pattern) and not is_narrow(warning.pattern, list, covers_www)
   }
 
-  claim every warning in result { is_justified(warning, list) }
+  claim every warning in result { is_justified(warning, list, covers_www) }
 
   sizes = Set.of(patterns.map(domain_size))
   shared_inside = index_by_ancestor(list.shared_domains, sizes)
   var warnings = List<Warning>()
   for pattern in patterns {
-    if warning_for(pattern, list, shared_inside) is some(warning) { warnings.push(warning) }
+    if warning_for(pattern, list, shared_inside, covers_www) is some(warning) {
+      warnings.push(warning)
+    }
   }
 
   warnings
@@ -55,10 +61,19 @@ fn domain_size(pattern: Pattern) -> Int {
   if pattern.hosts is :names(rule) { rule.domain.size } else { 0 }
 }
 
-fn warning_for(pattern: Pattern, list: SuffixList, shared_inside: Map<Str, Str>) -> Warning? {
+fn warning_for(
+  pattern: Pattern,
+  list: SuffixList,
+  shared_inside: Map<Str, Str>,
+  covers_www: Bool,
+) -> Warning? {
   match pattern.hosts {
     :names(rule) => {
-      if rule.kind == :exact { return none }
+      if rule.kind == :exact {
+        if not covers_www { return none }
+        return Warning { pattern, shared_domain: try shared_domain_at_www(rule.domain, list) }
+      }
+
       if rule.domain == "" or list.is_suffix(rule.domain) {
         return Warning { pattern, shared_domain: rule.domain }
       }
@@ -73,6 +88,14 @@ fn warning_for(pattern: Pattern, list: SuffixList, shared_inside: Map<Str, Str>)
       Warning { pattern, shared_domain: none }
     }
   }
+}
+
+// If a site and its www name don't share an owner, returns the one of them that owners have names
+// under.
+fn shared_domain_at_www(site: Str, list: SuffixList) -> Text? {
+  www = "www." + site
+  if list.is_suffix(site) or list.has_exception(www) { return site }
+  if list.is_suffix(www) { www } else { none }
 }
 
 // Maps each domain that has any of these names within it to one of them. It only has the domains of
@@ -118,29 +141,38 @@ fn index_by_ancestor(names: [Text], sizes: Set<Int>) -> Map<Str, Str> {
 }
 
 // Whether a pattern needs no warning. Its ports make no difference.
-pub spec fn is_narrow(pattern: Pattern, list: SuffixList) -> Bool {
+pub spec fn is_narrow(pattern: Pattern, list: SuffixList, covers_www: Bool) -> Bool {
   match pattern.hosts {
-    :names(rule) => is_narrow_rule(rule, list)
+    :names(rule) => is_narrow_rule(rule, list, covers_www)
     :network(network) => network.prefix_length == (if network.first is :v4(_) { 32 } else { 128 })
       or any local in local_networks { local.contains_net(network) }
   }
 }
 
-// A rule needs none if it matches one name, or if its domain isn't shared and has nothing shared
-// inside it.
-pub spec fn is_narrow_rule(rule: Rule, list: SuffixList) -> Bool {
-  rule.kind == :exact
-    or (rule.domain != ""
-      and not list.is_shared(rule.domain)
-      and every shared in list.shared_domains { not is_within(shared, rule.domain) })
+// An exact rule needs none if it matches one name, or if its www name belongs to the site's owner.
+// Any other needs none if its domain isn't shared and has nothing shared inside it.
+pub spec fn is_narrow_rule(rule: Rule, list: SuffixList, covers_www: Bool) -> Bool {
+  if rule.kind == :exact {
+    return not covers_www
+      or (not list.is_shared(rule.domain) and every www: Text {
+        if is_www_name(www, rule.domain) { not list.is_shared(www) and not list.is_excepted(www) }
+      })
+  }
+
+  rule.domain != ""
+    and not list.is_shared(rule.domain)
+    and every shared in list.shared_domains { not is_within(shared, rule.domain) }
 }
 
 // Whether a warning's message is true: its rule covers a domain that unrelated owners share. A
 // network's warning names no domain.
-pub spec fn is_justified(warning: Warning, list: SuffixList) -> Bool {
+pub spec fn is_justified(warning: Warning, list: SuffixList, covers_www: Bool) -> Bool {
   :names(rule) = warning.pattern.hosts else return warning.shared_domain is none
-  warning.shared_domain is some(shared)
-    and rule.kind != :exact
-    and is_within(shared, rule.domain)
-    and list.has_owners_under(shared)
+  shared = warning.shared_domain else return false
+  list.has_owners_under(shared)
+    and if rule.kind == :exact {
+      covers_www and (shared == rule.domain or is_www_name(shared, rule.domain))
+    } else {
+      is_within(shared, rule.domain)
+    }
 }

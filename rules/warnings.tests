@@ -1,9 +1,10 @@
+import ../names/hosts { Host }
 import ./tables { PatternTable }
 
 const list = "co.uk\n*.ck\n!www.ck\ns3.cloud.com\n*.compute.host.net\n!city.kobe.jp"
 
-fn warnings_for(patterns: Str, suffixes: Str = list) -> List<Text> {
-  var policy = PatternTable<()>.new()
+fn warnings_for(patterns: Str, suffixes: Str = list, covers_www: Bool = false) -> List<Text> {
+  var policy = PatternTable<()>.new(covers_www)
   for pattern in patterns.words() { policy.add(pattern, ()) }
   policy.warnings(SuffixList.parse(suffixes)).map(warning => "{warning}")
 }
@@ -66,4 +67,29 @@ test "a local network gets none, but its neighbor and the two together do" {
 test "two addresses are enough for a warning" {
   expect warnings_for("8.8.8.8/32 2001:db8::/128") == []
   expect warnings_for("8.8.8.8/31 2001:db8::/127 2001:db8::/32 64:ff9b::10.0.0.0/104").size == 4
+}
+
+test "an exact pattern gets a warning if it covers a www name that isn't its owner's" {
+  (suffixes, site, shared_domain) = each(
+    ("github.io", "github.io", "github.io"),
+    ("com", "localhost", "localhost"),
+    ("*.ck", "shop.ck", "shop.ck"),
+    ("*.a.com", "a.com", "www.a.com"),
+    ("www.a.com", "a.com", "www.a.com"),
+    ("*.a.com\n!www.a.com", "a.com", "a.com"),
+  )
+
+  expect warnings_for(site, suffixes) == []
+  expect warnings_for("{site}:443", suffixes, covers_www: true)
+    == ["{site}:443 also matches www.{site}, which may have another owner"]
+
+  var policy = PatternTable<()>.new(covers_www: true)
+  policy.add(site, ())
+  expect policy.warnings(SuffixList.parse(suffixes))[0].shared_domain == shared_domain
+  expect policy.closest(Host.parse("www.{site}")) is not none
+}
+
+test "one that covers its owner's www name gets none, whatever else is shared under it" {
+  expect warnings_for("example.co.uk www.ck cloud.com kobe.jp 8.8.8.8", covers_www: true) == []
+  expect warnings_for("a.com", "*.www.a.com", covers_www: true) == []
 }

@@ -8,7 +8,30 @@ fn check(is_right: Bool, what: Str) {
   if not is_right { panic("wrong answer for {what}") }
 }
 
+// One site in two is a shared suffix, so its www name is someone else's.
+fn www_names() {
+  var list_text = "", policy = PatternTable<Int>.new(covers_www: true)
+  for n in 0..rule_count {
+    if n % 2 == 0 { list_text.add("site{n}.com\n") }
+    policy.add("site{n}.com", n)
+  }
+
+  check(policy.warnings(SuffixList.parse(list_text)).size == rule_count / 2, "the www warnings")
+  for n in 0..rule_count {
+    check(policy.closest(Host.parse("www.site{n}.com"))?.outcome == n, "a www name")
+    check(policy.closest(Host.parse("www.www.site{n}.com")) is none, "a name under a www name")
+  }
+
+  deep = "www.".repeat(2_000_000) + "site1.com"
+  check(policy.closest(Host.parse(deep)) is none, "a name with many www labels")
+  policy.add(deep, -1)
+  check(policy.closest(Host.parse("www.{deep}"))?.outcome == -1, "a long pattern's www name")
+  check(policy.warnings(SuffixList.parse("com")).is_empty(), "a long pattern's warning")
+}
+
 fn main() {
+  www_names()
+
   var list_text = "", policy = PatternTable<Int>.new()
   for n in 0..rule_count {
     list_text.add("*.users.site{n}.com\n!www.users.site{n}.com\n")

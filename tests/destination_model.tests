@@ -5,14 +5,17 @@ import hostrules { Destination, Host, PatternError, PatternTable }
 // With so few ports, ranges often touch and overlap.
 type ModelPort = Int where 1 <= it <= 5
 
-// Each rule has the names that it matches, and they go from the closest to the widest.
-table NameRule    | written: Str | matched: Str {
-  exact           | "c.b.a"      | "c.b.a"
-  long_exception  | "!c.b.a"     | "c.b.a d.c.b.a"
-  short_exception | "!b.a"       | "b.a c.b.a d.c.b.a"
-  long_wildcard   | "*.c.b.a"    | "d.c.b.a"
-  short_wildcard  | "*.a"        | "b.a c.b.a d.c.b.a"
-  star            | "*"          | "a b.a c.b.a d.c.b.a"
+// Each rule has the names that it matches, and any that it gains in a table that covers www names.
+// They go from the closest to the widest.
+table NameRule    | written: Str | matched: Str                                  | gained: Str {
+  www_exact       | "www.c.b.a"  | "www.c.b.a"                                   | "www.www.c.b.a"
+  www_exception   | "!www.c.b.a" | "www.c.b.a www.www.c.b.a"                     | ""
+  exact           | "c.b.a"      | "c.b.a"                                       | "www.c.b.a"
+  long_exception  | "!c.b.a"     | "c.b.a d.c.b.a www.c.b.a www.www.c.b.a"       | ""
+  short_exception | "!b.a"       | "b.a c.b.a d.c.b.a www.c.b.a www.www.c.b.a"   | ""
+  long_wildcard   | "*.c.b.a"    | "d.c.b.a www.c.b.a www.www.c.b.a"             | ""
+  short_wildcard  | "*.a"        | "b.a c.b.a d.c.b.a www.c.b.a www.www.c.b.a"   | ""
+  star            | "*"          | "a b.a c.b.a d.c.b.a www.c.b.a www.www.c.b.a" | ""
 }
 
 // The fixed bits that come before the drawn ones: at each end of an address, and across the middle
@@ -79,8 +82,8 @@ fn partly_overlap(a: ModelPattern, b: ModelPattern) -> Bool {
 }
 
 // Adds the patterns, and expects just those that the model refuses to be refused.
-fn table_of(drawn: [(ModelPattern, Bool)]) -> PatternTable<ModelPattern> {
-  var patterns = PatternTable<ModelPattern>.new(), kept = List<ModelPattern>()
+fn table_of(drawn: [(ModelPattern, Bool)], covers_www: Bool) -> PatternTable<ModelPattern> {
+  var patterns = PatternTable<ModelPattern>.new(covers_www), kept = List<ModelPattern>()
   for (pattern, is_long) in drawn {
     text = pattern_text(pattern, is_long)
     if ports_of(pattern).is_empty() {
@@ -122,14 +125,17 @@ type Ranges = List<((ModelPort, ModelPort)?, Bool)> where it.size <= 8
 type Groups = List<(ModelHosts, Ranges)> where it.size <= 12
 
 test "every destination gets the model's closest pattern" (groups: Groups, is_long: Bool) {
+  covers_www = each(false, true)
   patterns = table_of(
     groups.flat_map(
       ((hosts, ranges)) => ranges.map(range => (ModelPattern { hosts, ends: range.0 }, range.1))
-    )
+    ),
+    covers_www,
   )
   for name in NameRule.star.matched.words() {
     compare(patterns, name_text(name, is_long), hosts => match hosts {
       :names(rule) if rule.matched.words().has(name) => some(Int(rule))
+      :names(rule) if covers_www and rule.gained == name => some(Int(rule))
       else => none
     })
   }

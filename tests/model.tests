@@ -3,7 +3,7 @@
 import hostrules { EmptyList, Host, ListError, PatternError, PatternTable, SuffixList }
 
 // With so few labels, rules often overlap. One ends with another, to catch a plain suffix test.
-type Label = a | b | ab
+type Label = a | www | awww
 
 // Its labels go from right to left.
 type Name = List<Label> where 1 <= it.size <= 4
@@ -90,18 +90,20 @@ test "every name is split as the model splits it" (drawn: List<ModelRule>, style
   }
 }
 
-// How closely a pattern matches: first by its kind, and then by how many labels it has.
-fn closeness(rule: ModelRule, name: [Label]) -> (Int, Int)? {
+// How closely a pattern matches: first by its rank, and then by how many labels it has.
+fn closeness(rule: ModelRule, name: [Label], covers_www: Bool) -> (Int, Int)? {
   match rule {
-    :exact(domain) if name == domain => (2, domain.size)
+    :exact(domain) if name == domain => (4, domain.size)
+    :exception(domain) if name == domain => (3, domain.size)
+    :exact(domain) if covers_www and name == domain + [Label.www] => (2, domain.size)
     :exception(domain) if is_under(name, domain) => (1, domain.size)
     :wildcard(base) if is_under(name, base) and name.size > base.size => (0, base.size)
     else => none
   }
 }
 
-fn pattern_table(rules: [ModelRule], style: Style) -> PatternTable<ModelRule> {
-  var patterns = PatternTable<ModelRule>.new()
+fn pattern_table(rules: [ModelRule], style: Style, covers_www: Bool) -> PatternTable<ModelRule> {
+  var patterns = PatternTable<ModelRule>.new(covers_www)
   for i, rule in rules {
     spelling = styled(rule_text(rule), style)
     if rules[..i].has(rule) {
@@ -118,16 +120,18 @@ test "every name gets the model's closest pattern" (
   rules: List<ModelRule>,
   styles: (Style, Style),
 ) {
-  patterns = pattern_table(rules, styles.0)
+  covers_www = each(false, true)
+  patterns = pattern_table(rules, styles.0, covers_www)
   for name in all_names(5) {
-    matching = rules.filter_map(rule => closeness(rule, name).map(score => (score, rule)))
+    matching =
+      rules.filter_map(rule => closeness(rule, name, covers_www).map(score => (score, rule)))
     host = Host.parse(styled(name_text(name), styles.1))
     expect patterns.closest(host)?.outcome == matching.max_by(pair => pair.0).map(pair => pair.1)
   }
 }
 
-fn spans_many_owners(pattern: ModelRule, rules: [ModelRule]) -> Bool {
-  names = all_names(5).filter(name => closeness(pattern, name) is not none)
+fn spans_many_owners(pattern: ModelRule, rules: [ModelRule], covers_www: Bool) -> Bool {
+  names = all_names(5).filter(name => closeness(pattern, name, covers_www) is not none)
   owners = names.map(name => owner(rules, name))
   owners.size > 1 and owners.any(found => found is none or found != owners[0])
 }
@@ -138,11 +142,12 @@ test "the patterns that span many owners get a warning each, in the table's orde
   styles: (Style, Style),
 ) {
   rules = accepted_rules(drawn, styles.1)
-  warnings = pattern_table(patterns, styles.0).warnings(suffix_list(rules, styles.1))
+  covers_www = each(false, true)
+  warnings = pattern_table(patterns, styles.0, covers_www).warnings(suffix_list(rules, styles.1))
 
   var expected = List<Text>()
   for pattern in patterns {
-    if spans_many_owners(pattern, rules) { expected.push_unique(rule_text(pattern)) }
+    if spans_many_owners(pattern, rules, covers_www) { expected.push_unique(rule_text(pattern)) }
   }
 
   expect warnings.map(warning => "{warning.pattern}") == expected

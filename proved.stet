@@ -2,7 +2,7 @@
 import addr { Addr, Net, shares_prefix }
 import ./destinations/destinations { Destination }
 import ./destinations/ports { Port, allows }
-import ./names/domains { is_within, parent }
+import ./names/domains { is_within, is_www_name, parent }
 import ./names/hosts { Host }
 import ./names/idna { ends_with_dot, is_dot }
 import ./rules/patterns { matches, matches_name }
@@ -84,6 +84,47 @@ pub proof fn host_is_a_destination(
   require destination.target == :name(host) and destination.port is none
 
   claim patterns.closest(host)?.outcome == patterns.lookup(destination)?.outcome
+}
+
+// Turning the option on changes a lookup only for a www name, which then gets its site's pattern.
+// It never overrides a pattern that was written for the very name, such as one that blocks it.
+pub proof fn option_changes_only_www_names(
+  plain: PatternTable<Int>,
+  covering: PatternTable<Int>,
+  destination: Destination,
+) {
+  require not plain.covers_www and covering.covers_www and plain.entries == covering.entries
+
+  claim if covering.lookup(destination)?.pattern != plain.lookup(destination)?.pattern {
+    destination.target is :name(host)
+      and covering.lookup(destination)?.pattern.hosts is :names(site)
+      and site.kind == :exact
+      and host.text == "www." + site.domain
+  }
+
+  claim if plain.lookup(destination) is some(before)
+      and before.pattern.hosts is :names(rule)
+      and destination.target is :name(host)
+      and rule.domain == host.text {
+    covering.lookup(destination)?.outcome == before.outcome
+  }
+}
+
+// A www name can't get past its site's pattern by way of a wildcard or a wider exception.
+pub proof fn site_covers_its_www_name(
+  patterns: PatternTable<Int>,
+  at: Size,
+  site: Rule,
+  host: Host,
+  destination: Destination,
+) {
+  require patterns.covers_www and at < patterns.entries.size
+  require patterns.entries[at].pattern.hosts == :names(site) and site.kind == :exact
+  require destination.target == :name(host) and host.text == "www." + site.domain
+  require allows(patterns.entries[at].pattern.ports, destination.port)
+
+  claim patterns.lookup(destination)?.pattern.hosts is :names(winner)
+    and (winner == site or winner.domain == host.text)
 }
 
 // No destination gets the outcome of a pattern for other ports, or for other addresses.
@@ -220,6 +261,23 @@ pub proof fn warning_means_many_owners(
   claim matches(warning.pattern, :name(a), port, covers_www)
     and matches(warning.pattern, :name(b), port, covers_www)
   claim not list.same_owner(a, b)
+}
+
+// Nor is one about an exact pattern. It matches a site and its www name, which have no owner in
+// common.
+pub proof fn exact_warning_means_two_owners(
+  patterns: PatternTable<Int>,
+  list: SuffixList,
+  site: Host,
+  www: Host,
+) {
+  require is_www_name(www.text, site.text)
+
+  claim every warning in patterns.warnings(list) {
+    if warning.pattern.hosts is :names(rule) and rule.kind == :exact and rule.domain == site.text {
+      patterns.covers_www and not list.same_owner(site, www)
+    }
+  }
 }
 
 // A generic function's claims are only proved if something calls it.

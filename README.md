@@ -36,6 +36,7 @@ demo/main.stet is a whole program. Build it with `stet build demo/main.stet -o t
 | `suffixes.registrable(host)` | Returns the suffix and one more label, or none if the host is itself a suffix. |
 | `suffixes.split(host)` | Returns both of those, and the subdomain in front of them. |
 | `suffixes.same_owner(a, b)` | Says whether two hosts have the same registrable name. It's false if either has none, even for `localhost` and `localhost`. |
+| `PatternTable<Outcome>.new()` | Makes an empty table. With `covers_www: true`, each exact name pattern also matches its www name. |
 | `policy.add(pattern, outcome)` | Adds a pattern, with an outcome of any type. It fails if the pattern is bad, is there already, or has ports that partly overlap another's for the same host part. |
 | `policy.lookup(destination)` | Returns the closest `pattern` that matches and its `outcome`, or none. A pattern has `hosts`, which is `:names(rule)` or `:network(network)`, and any `ports`. |
 | `policy.closest(host)` | Does the same for a plain host, which is a destination with no port. |
@@ -90,6 +91,35 @@ Connect to the destination that was returned, and not to the text of the request
 - `*:25` loses to any closer host part. If `*:25` denies and `*.a.com` allows, `mail.a.com:25` is allowed, until you add `*.a.com:25`.
 - Names, networks and single ports are hashed, but the ranges of one host part are searched in turn. With the most that one can have, about 65,000, a lookup takes about 0.1 ms, and adding them all takes a few seconds.
 
+## Covering www names
+People write `example.com` and mean the site, which may redirect to `www.example.com`. In a table that's made with `covers_www: true`, each exact name pattern also matches its name with the one label `www` in front, on the same ports.
+
+```stet
+import local/hostrules { Destination, Host, PatternTable, SuffixList }
+
+type Action = allow | deny
+
+test "a site and its www name" {
+  var policy = PatternTable<Action>.new(covers_www: true)
+  policy.add("example.com", :allow)
+  policy.add("www.example.com:25", :deny)
+
+  expect policy.closest(Host.parse("www.example.com"))?.outcome == :allow
+  expect policy.lookup(Destination.parse("www.example.com:25"))?.outcome == :deny
+  expect policy.closest(Host.parse("mail.example.com")) is none
+
+  // Under a shared suffix, the www name may be a stranger's.
+  policy.add("github.io", :allow)
+  expect "{policy.warnings(SuffixList.parse("github.io"))[0]}"
+    == "github.io also matches www.github.io, which may have another owner"
+}
+```
+
+- It goes one way, and by one label. `www.a.com` doesn't match `a.com`, and `a.com` doesn't match `www.www.a.com`. Other kinds of pattern aren't affected.
+- For `www.a.com`, of the patterns that match, port included, `www.a.com` comes first, then `!www.a.com`, then `a.com`, and then the other exceptions and the wildcards. So `a.com` beats `!a.com` for both names.
+- A lookup returns the pattern that was added, and the host keeps its `www`. `a.com` and `www.a.com` are different host parts, so both can be added, with any ports.
+- An exact pattern gets a warning if its two names don't share an owner, as when either is a shared suffix. That includes a name of one label, such as `localhost`. It still matches both.
+
 ## Rules
 A suffix list has the format of the Public Suffix List, with one rule on each line and comments that begin with `//`. The package doesn't come with a list.
 
@@ -97,7 +127,7 @@ A list with no rules is refused. If you want only the top-level names to be shar
 
 | Rule | In a suffix list | In a pattern table |
 |-|-|-|
-| `a.com` | a.com is a shared suffix | Matches just a.com |
+| `a.com` | a.com is a shared suffix | Matches just a.com, and www.a.com too if the table covers www names |
 | `*.a.com` | Each name that's one label under a.com is a shared suffix | Matches every name under a.com, at any depth, but not a.com |
 | `!b.a.com` | b.a.com has one owner, despite the wildcard | Matches b.a.com and every name under it |
 | `*` | Each top-level name is a shared suffix, even without this rule | Matches every name and every address |
@@ -109,13 +139,13 @@ In a suffix list, an exception beats the wildcards above it, and otherwise the l
 
 A pattern without ports matches any port, or none. A network can't have bits set after its prefix. `::ffff:10.0.0.0/104` is `10.0.0.0/8`, but an IPv6 network wider than /96, such as `::/0`, matches no IPv4 address.
 
-Of the patterns that match, port included, the host part decides first. For a name, an exact pattern wins. Failing that, the longest exception wins, and failing that, the longest wildcard. So a wildcard never wins where an exception matches: with `!ads.x.com` in the table, `*.cdn.ads.x.com` has no effect. To open part of that domain again, add a longer exception, such as `!cdn.ads.x.com`, or an exact pattern, with the outcome that you want.
+Of the patterns that match, port included, the host part decides first. For a name, an exact pattern for that very name wins. Failing that, the longest exception wins, and failing that, the longest wildcard. (`covers_www` adds one step, as described above.) So a wildcard never wins where an exception matches: with `!ads.x.com` in the table, `*.cdn.ads.x.com` has no effect. To open part of that domain again, add a longer exception, such as `!cdn.ads.x.com`, or an exact pattern, with the outcome that you want.
 
 For an address, the smallest network wins, and `*` comes last. Among patterns with the same host part, the narrowest range wins, and the one without ports comes last. Their ranges may be apart or one inside the other, but `add` refuses any other overlap, and names a pattern that's in the way.
 
 The order of the rules never changes a suffix or an outcome.
 
-A pattern gets a warning if it covers a shared suffix. That includes `*.amazonaws.com` when the list only has `s3.amazonaws.com`. A network of several addresses gets one unless it's local, which means within `10.0.0.0/8`, `127.0.0.0/8`, `169.254.0.0/16`, `172.16.0.0/12`, `192.168.0.0/16`, `fc00::/7` or `fe80::/10`. Its `shared_domain` is none. Ports make no difference to a warning.
+A wildcard or an exception gets a warning if it covers a shared suffix. That includes `*.amazonaws.com` when the list only has `s3.amazonaws.com`. A network of several addresses gets one unless it's local, which means within `10.0.0.0/8`, `127.0.0.0/8`, `169.254.0.0/16`, `172.16.0.0/12`, `192.168.0.0/16`, `fc00::/7` or `fe80::/10`. Its `shared_domain` is none. Ports make no difference to a warning.
 
 ## What's proved
 **Names and rules**
@@ -141,12 +171,14 @@ A pattern gets a warning if it covers a shared suffix. That includes `*.amazonaw
 - A host inside a name that's registered under a shared suffix never shares an owner with a host outside that name.
 
 **Pattern tables**
-- `lookup` finds a pattern exactly when one matches, and it's closer than every other that does, in the order given above. The order of the table doesn't change the outcome. `closest` gives a host the outcome of that name with no port.
+- `lookup` finds a pattern exactly when one matches, and it's closer than every other that does, in the order given above, with or without `covers_www`. The order of the table doesn't change the outcome. `closest` gives a host the outcome of that name with no port.
 - No destination gets the outcome of a pattern whose range lacks its port, or whose network lacks its address. No name gets a network's, and no address gets that of a pattern for names other than `*`.
 - A destination that an exception matches, port included, never gets a wildcard's outcome.
+- `covers_www` changes a lookup only for a www name, which then gets the exact pattern for the rest of that name. It never overrides a pattern that's written for the very name, and a www name that its site's pattern matches never gets a wildcard or a wider exception.
 - `add` stores the pattern and its outcome. It fails exactly when the pattern is bad, is there already or partly overlaps another, and then changes nothing. An overlap's error names a pattern that it overlaps.
 - If a pattern gets no warning, any two different hosts that it matches share an owner, and any two different addresses are in one local network. The list of local networks is only tested.
 - Each warning about names gives a domain that its pattern covers, and under which the list says that unrelated owners have names. Warnings come in the table's order, and no pattern gets two.
+- An exact pattern gets a warning only if the table covers www names and its two names don't share an owner.
 
 No index or sum in the package's own code can fail, outside the Punycode encoder. Those in it are checked at run time.
 
@@ -159,4 +191,4 @@ The proofs cover calls that return, and rely on what Stet's own libraries claim,
 - Which reason is given for a refused name, destination or bad pattern, and the wording of errors and warnings.
 - Speed.
 
-tests/model.tests compares suffixes, patterns and warnings with a slow model, on generated rules, and tests/destination_model.tests compares tables of ports and networks with another. test/uts46.py compares every Unicode character with the table in Python's `idna` package, and is skipped if that's missing or has another version of Unicode. tests/long_names.tests tries each call with rules and hosts of a megabyte, and test/large.stet runs 400,000 rules, 200,000 patterns and names of several megabytes. test/large_destinations.stet runs 200,000 each of names, IPv4 networks and IPv6 networks, all with ports.
+tests/model.tests compares suffixes, patterns and warnings with a slow model, on generated rules, and tests/destination_model.tests compares tables of ports and networks with another, both with and without `covers_www`. test/uts46.py compares every Unicode character with the table in Python's `idna` package, and is skipped if that's missing or has another version of Unicode. tests/long_names.tests tries each call with rules and hosts of a megabyte, and test/large.stet runs 400,000 rules, 200,000 patterns, 200,000 more that cover www names, and names of several megabytes. test/large_destinations.stet runs 200,000 each of names, IPv4 networks and IPv6 networks, all with ports.

@@ -19,7 +19,7 @@ pub data Entry<Outcome: Owned> { pattern: Pattern, outcome: Outcome }
 
 // Patterns, each with an outcome of the user's own type.
 //
-//     example.com     matches just that name
+//     example.com     matches just that name, and with `covers_www`, www.example.com too
 //     *.example.com   matches every name under it, at any depth
 //     !example.com    matches that name and every name under it
 //     10.0.0.1        matches just that address

@@ -148,19 +148,21 @@ The order of the rules never changes a suffix or an outcome.
 A wildcard or an exception gets a warning if it covers a shared suffix. That includes `*.amazonaws.com` when the list only has `s3.amazonaws.com`. A network of several addresses gets one unless it's local, which means within `10.0.0.0/8`, `127.0.0.0/8`, `169.254.0.0/16`, `172.16.0.0/12`, `192.168.0.0/16`, `fc00::/7` or `fe80::/10`. Its `shared_domain` is none. Ports make no difference to a warning.
 
 ## What's proved
+Reading a destination or a pattern from text is mostly only tested. So the rules for tables hold for what was read: it's proved that a pattern for port 443 matches no other port, but only tested that `a.com:443` is read as such a pattern.
+
 **Names and rules**
 - Every `Host` is lower-case ASCII with no empty label, and its last label isn't a number.
 - No host, suffix rule or pattern has a label that begins with `xn--` and ends with a hyphen, however it was spelled.
-- A well-formed ASCII name is refused only if it has such a label, or ends in a decimal or hexadecimal number.
+- A name of ASCII letters, digits, hyphens, underscores and dots is refused only if it has such a label or an empty one, or its last label is a decimal or hexadecimal number.
 - A rule's kind is the one that its `*.` or `!` says, and the name after that is read just as a host's is.
-- Two ASCII spellings of a host, a suffix rule or a pattern's name that differ only in letter case and a trailing dot give the same result, or are both refused.
+- Letter case and a trailing dot never change how an ASCII host or rule is read, or whether it's accepted.
 - One trailing dot makes no difference to a Unicode name or rule either, whether it's `.`, `。`, `．` or `｡`.
-- Each of those four folds to a dot, and no other character folds to anything that has one. The steps that then turn the folded text into labels are only tested.
+- The first step in converting a Unicode name turns each of those four into a dot, and makes a dot from no other character. The later steps are only tested.
 
 **Destinations**
 - Every destination's printed form reads back as that destination.
 - No destination or pattern holds an IPv4 address or network in its IPv6 form.
-- The text of a port is accepted exactly when it's 1 to 65535 in ASCII digits without leading zeros, and gives that number. A range is one of those, or two that are in order.
+- Text counts as a port exactly when it's 1 to 65535 in ASCII digits without leading zeros, and gives that number. A range is one port, or two in order. That a bad port gets the whole destination or pattern refused is only tested.
 
 **Suffix lists**
 - A list has the rule of every line of its text, and no other rules. It has at least one.
@@ -171,10 +173,11 @@ A wildcard or an exception gets a warning if it covers a shared suffix. That inc
 - A host inside a name that's registered under a shared suffix never shares an owner with a host outside that name.
 
 **Pattern tables**
-- `lookup` finds a pattern exactly when one matches, and it's closer than every other that does, in the order given above, with or without `covers_www`. The order of the table doesn't change the outcome. `closest` gives a host the outcome of that name with no port.
+- `lookup` returns the closest pattern that matches, as "Rules" describes, with or without `covers_www`. It returns none only if no pattern matches. The order of the table doesn't change the outcome.
+- `closest` gives a host the outcome of that name with no port.
 - No destination gets the outcome of a pattern whose range lacks its port, or whose network lacks its address. No name gets a network's, and no address gets that of a pattern for names other than `*`.
 - A destination that an exception matches, port included, never gets a wildcard's outcome.
-- `covers_www` changes a lookup only for a www name, which then gets the exact pattern for the rest of that name. It never overrides a pattern that's written for the very name, and a www name that its site's pattern matches never gets a wildcard or a wider exception.
+- The only change that `covers_www` makes to a lookup is to give a name such as `www.a.com` the pattern `a.com`. For that name, of the patterns that match, `a.com` always beats the wildcards and `!a.com`, and never beats `www.a.com` or `!www.a.com`.
 - `add` stores the pattern and its outcome. It fails exactly when the pattern is bad, is there already or partly overlaps another, and then changes nothing. An overlap's error names a pattern that it overlaps.
 - If a pattern gets no warning, any two different hosts that it matches share an owner, and any two different addresses are in one local network. The list of local networks is only tested.
 - Each warning about names gives a domain that its pattern covers, and under which the list says that unrelated owners have names. Warnings come in the table's order, and no pattern gets two.
@@ -187,7 +190,7 @@ The proofs cover calls that return, and rely on what Stet's own libraries claim,
 ## What's only tested
 - Converting a Unicode name to ASCII, including its letter case, the characters that are refused, and Punycode. For such a name or rule, the proofs start from what the conversion returned.
 - Finding a URL's host and port, and which other spellings of a destination are accepted, and as what. A lookup sees only the destination that was read, so spellings that read alike get one outcome.
-- Splitting a pattern into its parts, reading its address and prefix length, and printing it.
+- That a pattern gets the ports, address and prefix length that were written, and how it's printed.
 - Which reason is given for a refused name, destination or bad pattern, and the wording of errors and warnings.
 - Speed.
 

@@ -26,6 +26,13 @@ pub type Destination { pub readonly target: Target, pub readonly port: Port? }
   // No IPv4 address is left in its IPv6 form, where the rules for IPv4 would miss it.
   claim if @target is :address(address) { address.unmapped() == address }
 
+  // An address says which machine is meant. One of all zeros leaves that to the system.
+  claim match @target {
+    :address(:v4(bits)) => bits > 0
+    :address(:v6(high, low)) => high > 0 or low > 0
+    :name(_) => true
+  }
+
 pub Destination is Equal
 
 pub Destination is Shown {

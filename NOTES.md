@@ -18,6 +18,7 @@ None.
 12. A pattern never matches a port outside its range, or an address outside its network. Only `*` matches both names and addresses.
 13. A table never has a pattern twice, nor two ranges for one host part that overlap while neither contains the other.
 14. A table covers www names only if that's asked for when it's made. The option changes a lookup only for a name whose first label is `www`, and only by giving it an exact pattern for the rest of that name.
+15. No destination is `0.0.0.0` or `::`, however it was spelled. A pattern may hold them.
 
 ## Other rules
 - A label may hold underscores, and may begin or end with a hyphen, apart from rule 9. A name that breaks that rule and has another fault is refused for the other one.

@@ -48,6 +48,7 @@ pub type DestinationError =
   | unknown_scheme
   | user_in_url
   | missing_brackets
+  | unspecified_address
 
 pub DestinationError is Shown {
   fn text(self) -> Text {
@@ -59,6 +60,8 @@ pub DestinationError is Shown {
       :unknown_scheme => "a URL has to begin with http://, https://, ws:// or wss://"
       :user_in_url => "a URL can't have a user name or an @ in front of its host"
       :missing_brackets => "an IPv6 address in a URL needs brackets"
+      :unspecified_address =>
+        "0.0.0.0 and :: can't be destinations, since connecting to them reaches loopback"
     }
   }
 }
@@ -104,7 +107,11 @@ fn parse_authority(spelling: Str) -> Destination fails DestinationError {
 }
 
 fn parse_target(spelling: Str) -> Target fails DestinationError {
-  if parse_address(spelling) is some(address) { return :address(address.unmapped()) }
+  if parse_address(spelling)?.unmapped() is some(address) {
+    if address is :v4(0) | :v6(0, 0) { fail :unspecified_address }
+    return :address(address)
+  }
+
   if spelling.has(':') { fail :bad_address }
   :name(Host.parse(spelling) catch e {
     fail if e == :ip_address { :bad_address } else { :bad_name(e) }

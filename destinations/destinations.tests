@@ -10,7 +10,7 @@ test normal_form {
   "[0:0:0:0:0:FFFF:0a00:1]:80"   => "10.0.0.1:80"
   "[2001:DB8:0:0:0:0:0:1]:65535" => "[2001:db8::1]:65535"
   "::1:80"                       => "[::1:80]"
-  "::"                           => "[::]"
+  "1::"                          => "[1::]"
   "1:0:0:2:0:0:3:4"              => "[1::2:0:0:3:4]"
   "1:0:0:2:0:0:0:3"              => "[1:0:0:2::3]"
   "1::2:3:4:5:6:7"               => "[1:0:2:3:4:5:6:7]"
@@ -26,6 +26,19 @@ test "a destination gives its name or address, and any port" {
   expect Destination.parse("A.com:443")
     == Destination { target: :name(Host.parse("a.com")), port: 443 }
   expect Destination.parse("[::1]") == Destination { target: :address(:v6(0, 1)), port: none }
+}
+
+test "an address of all zeros is refused in every spelling" {
+  bare = each("::", "0::0", "0000:0:0:0:0:0:0:0", "::0.0.0.0", "::FFFF:0:0", "::ffff:0.0.0.0")
+  expect Destination.parse(bare) fails :unspecified_address
+
+  host = each("0.0.0.0", "0.0.0.0.", "0.0.0.0。", "[{bare}]")
+  expect Destination.parse(each(host, "{host}:80", "wss://{host}/")) fails :unspecified_address
+}
+
+test "the addresses that are nearly all zeros are accepted" {
+  spelling = each("0.0.0.1", "1.0.0.0", "[::1]", "[0:0:0:1::]", "[64:ff9b::]", "[2002::]")
+  expect normal_form(spelling) == spelling
 }
 
 test "a bad port is refused" {
@@ -141,6 +154,8 @@ test "each refusal has a message" {
   expect "{DestinationError.user_in_url}"
     == "a URL can't have a user name or an @ in front of its host"
   expect "{DestinationError.missing_brackets}" == "an IPv6 address in a URL needs brackets"
+  expect "{DestinationError.unspecified_address}"
+    == "0.0.0.0 and :: can't be destinations, since connecting to them reaches loopback"
 }
 
 // With so few values, runs of zeros and mapped addresses are common.
@@ -154,7 +169,14 @@ table Group | value: u64 {
 test "an address's printed form reads back" (groups: [Group; 8], is_mapped: Bool, port: Port?) {
   var written = groups.map(group => group.value.hex(4))
   if is_mapped { written = ["::FFFF", written[6], written[7]] }
-  destination = Destination.parse("[{written.join(":")}]" + (port.map(n => ":{n}") else ""))
+  spelling = "[{written.join(":")}]" + (port.map(n => ":{n}") else "")
+  if written.all(group => group == "0000" or group == "::FFFF")
+      or groups == [:zero, :zero, :zero, :zero, :zero, :full, :zero, :zero] {
+    expect Destination.parse(spelling) fails :unspecified_address
+    return
+  }
+
+  destination = Destination.parse(spelling)
   expect destination.port == port
   expect Destination.parse("{destination}") == destination
 }

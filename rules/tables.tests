@@ -156,6 +156,12 @@ test "IPv4 and IPv6 networks match only their own addresses" {
     is none
 }
 
+test "a pattern may hold an address of all zeros" {
+  patterns = "0.0.0.0/0 ::/0 0.0.0.0 ::"
+  expect pattern_for(patterns, "0.0.0.1:80") == "0.0.0.0/0"
+  expect pattern_for(patterns, "[::1]:80") == "[::]/0"
+}
+
 test "a network is a duplicate in any spelling" {
   var patterns = table_of("10.0.0.0/8 10.1.2.3")
   expect patterns.add(each("::ffff:10.0.0.0/104", "10.1.2.3/32"), "") fails PatternError {

@@ -142,7 +142,14 @@ test "every destination gets the model's closest pattern" (groups: Groups, is_lo
 
   for region in Region.all {
     for n in 0..4 {
-      address = address_bits(region, [n / 2 == 1, n % 2 == 1])
+      var address = address_bits(region, [n / 2 == 1, n % 2 == 1])
+
+      // All zeros is no destination, so the next address tries the networks that begin there.
+      if not address.has(true) {
+        expect Destination.parse(address_text(address, is_long)) fails :unspecified_address
+        address[address.size - 1] = true
+      }
+
       compare(patterns, address_text(address, is_long), hosts => address_distance(hosts, address))
     }
   }

@@ -6,7 +6,7 @@ import addr { Addr }
 import ../names/hosts { Host, HostError }
 import ../names/idna { trim_final_dot }
 import ./addresses { address_text, parse_address }
-import ./ports { Port, cut_port, parse_port }
+import ./ports { Port, cut_port, parse_port, spells_number }
 
 part round_trip
 

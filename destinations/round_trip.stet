@@ -1,4 +1,4 @@
-// Proves that a destination's printed form reads back.
+// Proves that a destination's printed form reads back, and so does an address with a port.
 
 part of destinations
 
@@ -9,6 +9,22 @@ pub fn print_and_read_back(destination: Destination) -> Destination fails Destin
   text = destination.text()
   proof authority_reads_back(destination, destination.target.text(), text)
   Destination.parse(text)
+}
+
+// An address, a colon and a port are read as that address and that port, or are refused.
+pub proof fn destination_keeps_its_port(
+  front: Str,
+  digits: Str,
+  text: Str,
+  address: Addr,
+  port: Port,
+) {
+  require parse_address(front) == address and spells_number(digits, port)
+  require text == front + ":" + digits
+
+  claim if Destination.parse(text) returns destination {
+    destination.target == :address(address.unmapped()) and destination.port == port
+  }
 }
 
 proof fn authority_reads_back(destination: Destination, front: Str, text: Str) {

@@ -5,7 +5,9 @@ must only panic explicitly
 import addr { Addr, Net }
 import ../destinations/addresses { address_text, parse_address }
 import ../destinations/destinations { Target }
-import ../destinations/networks { bit_count, is_normal, network_text, unmapped_network }
+import ../destinations/networks {
+  bit_count, is_normal, is_one_address, network_text, unmapped_network,
+}
 import ../destinations/ports {
   Port, PortRange, allows, clashes, cut_port, is_narrower, parse_decimal, parse_port, spells_number,
 }
@@ -120,6 +122,19 @@ fn parse_range(spelling: Str) -> PortRange fails PatternProblem {
   last = parse_port(back else front) else fail :bad_port
   if first > last { fail :backward_range }
   PortRange { first, last }
+}
+
+// An address, a colon and a port are read as just that address and that port, or are refused.
+pub proof fn pattern_keeps_its_port(front: Str, digits: Str, text: Str, address: Addr, port: Port) {
+  require parse_address(front) == address and spells_number(digits, port)
+  require text == front + ":" + digits
+
+  claim if Pattern.parse(text) returns pattern {
+    pattern.ports == PortRange { first: port, last: port }
+      and pattern.hosts is :network(network)
+      and network.first == address.unmapped()
+      and is_one_address(network)
+  }
 }
 
 // An IPv4 address ends in a number, which no name does.

@@ -19,6 +19,7 @@ None.
 13. A table never has a pattern twice, nor two ranges for one host part that overlap while neither contains the other.
 14. A table covers www names only if that's asked for when it's made. The option changes a lookup only for a name whose first label is `www`, and only by giving it an exact pattern for the rest of that name.
 15. No destination is `0.0.0.0` or `::`, however it was spelled. A pattern may hold them.
+16. An IP address followed by a colon and a valid port is read as that address and port, or is refused, in a destination and in a pattern.
 
 ## Other rules
 - A label may hold underscores, and may begin or end with a hyphen, apart from rule 9. A name that breaks that rule and has another fault is refused for the other one.

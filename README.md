@@ -81,7 +81,8 @@ Connect to the destination that was returned, and not to the text of the request
 
 - A name is read as `Host.parse` reads it.
 - IPv4 is four decimal numbers in ASCII, without leading zeros, so `127.1` is refused. A trailing dot is ignored.
-- IPv6 needs brackets in a URL or before a port, so `::1:80` is an address with no port. Zones are refused. `::ffff:10.0.0.1` is `10.0.0.1`.
+- IPv6 needs brackets in a URL or before a port. A destination or a pattern is refused if it's an IPv6 address without brackets, a colon and a valid port, so for `::1:80` write `[::1]:80` or `[::1:80]`. Other IPv6, such as `2001:db8::443`, needs none.
+- Zones are refused. `::ffff:10.0.0.1` is `10.0.0.1`.
 - `0.0.0.0` and `::` are refused in every spelling, since connecting to them reaches loopback. A pattern may still hold them, as `0.0.0.0/0` does.
 - A port is 1 to 65535, without leading zeros.
 - A URL begins with `http://` or `ws://` (port 80 by default), or `https://` or `wss://` (443). Its host and port end at the first `/`, `?` or `#`, and can't have `@`, `\`, `%` or whitespace. The rest is ignored.
@@ -163,6 +164,7 @@ Reading a destination or a pattern from text is mostly only tested. So the rules
 **Destinations**
 - Every destination's printed form reads back as that destination.
 - No destination is `0.0.0.0` or `::`, however it was spelled.
+- An IP address, a colon and a valid port are read as just that address and port, or are refused, as a destination and as a pattern. Inside a URL, that's only tested.
 - No destination or pattern holds an IPv4 address or network in its IPv6 form.
 - Text counts as a port exactly when it's 1 to 65535 in ASCII digits without leading zeros, and gives that number. A range is one port, or two in order. That a bad port gets the whole destination or pattern refused is only tested.
 

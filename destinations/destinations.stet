@@ -5,7 +5,7 @@ must only panic explicitly
 import addr { Addr }
 import ../names/hosts { Host, HostError }
 import ../names/idna { trim_final_dot }
-import ./addresses { address_text, parse_address }
+import ./addresses { address_text, is_bare_ipv6, parse_address }
 import ./ports { Port, cut_port, parse_port, spells_number }
 
 part round_trip
@@ -48,6 +48,7 @@ pub type DestinationError =
   | unknown_scheme
   | user_in_url
   | missing_brackets
+  | port_needs_brackets
   | unspecified_address
 
 pub DestinationError is Shown {
@@ -60,6 +61,8 @@ pub DestinationError is Shown {
       :unknown_scheme => "a URL has to begin with http://, https://, ws:// or wss://"
       :user_in_url => "a URL can't have a user name or an @ in front of its host"
       :missing_brackets => "an IPv6 address in a URL needs brackets"
+      :port_needs_brackets =>
+        "IPv6 that could end in a port needs brackets, as in [::1]:80 or [::1:80]"
       :unspecified_address =>
         "0.0.0.0 and :: can't be destinations, since connecting to them reaches loopback"
     }
@@ -93,17 +96,24 @@ pub fn Destination.parse(spelling: Str) -> Destination fails DestinationError {
 fn parse_url(scheme: Scheme, rest: Str) -> Destination fails DestinationError {
   authority = rest[..rest.find_in(authority_ends) else rest.size]
   if authority.has('@') { fail :user_in_url }
-  written = parse_authority(authority)
+  written = parse_authority(authority) catch :port_needs_brackets { fail :missing_brackets }
   if written.port is not none { return written }
   if authority.has(':') and not authority.starts_with("[") { fail :missing_brackets }
   Destination { ..written, port: scheme.default_port }
 }
 
 fn parse_authority(spelling: Str) -> Destination fails DestinationError {
+  if is_bare_ipv6_with_port(spelling) { fail :port_needs_brackets }
   (front, back) = cut_port(spelling)
   target = parse_target(front)
   digits = back else return Destination { target, port: none }
   Destination { target, port: parse_port(digits) else fail :bad_port }
+}
+
+// Such text can't settle what was meant: ::1:80 could be [::1]:80 or [::1:80].
+fn is_bare_ipv6_with_port(spelling: Str) -> Bool {
+  (front, back) = spelling.cut_last(':')
+  back is some(digits) and is_bare_ipv6(front) and parse_port(digits) is not none
 }
 
 fn parse_target(spelling: Str) -> Target fails DestinationError {

@@ -23,7 +23,7 @@ pub fn PortRange.crosses(self, other: PortRange) -> Bool {
 }
 
 // Splits off what follows the colon that begins a port. Without brackets, all the colons of an IPv6
-// address are its own, so ::1:80 has no port.
+// address are its own.
 pub fn cut_port(text: Str) -> (Str, Str?) {
   claim text == if result.1 is some(rest) { result.0 + ":" + rest } else { result.0 }
 

@@ -3,7 +3,7 @@
 must only panic explicitly
 
 import addr { Addr, Net }
-import ../destinations/addresses { address_text, parse_address }
+import ../destinations/addresses { address_text, is_bare_ipv6, parse_address }
 import ../destinations/destinations { Target }
 import ../destinations/networks {
   bit_count, is_normal, is_one_address, network_text, unmapped_network,
@@ -47,6 +47,7 @@ pub type PatternProblem =
   | duplicate
   | url
   | bad_port
+  | port_needs_brackets
   | backward_range
   | bad_prefix_length
   | bits_after_prefix
@@ -60,6 +61,8 @@ pub PatternError is Shown {
       :bad_name(error) => "{error}"
       :url => "a pattern can't be a URL"
       :bad_port => "a port is a number from 1 to 65535, without leading zeros"
+      :port_needs_brackets =>
+        "IPv6 that could end in a port needs brackets, as in [::1]:80, [::1:80] or [fc00::]/7:80"
       :backward_range => "the range of ports goes backward"
       :bad_prefix_length =>
         "a prefix length is a number up to 32, or 128 for IPv6, without leading zeros"
@@ -84,10 +87,19 @@ pub fn Pattern.parse(spelling: Str) -> Pattern fails PatternError {
 
 fn parse_parts(spelling: Str) -> Pattern fails PatternProblem {
   if spelling.contains("://") { fail :url }
+  if is_bare_ipv6_with_ports(spelling) { fail :port_needs_brackets }
   (front, back) = cut_port(spelling)
   hosts = parse_host_part(front)
   range = back else return Pattern { hosts, ports: none }
   Pattern { hosts, ports: parse_range(range) }
+}
+
+// Whether a port or a range follows an IPv6 address or network that has no brackets.
+fn is_bare_ipv6_with_ports(spelling: Str) -> Bool {
+  (front, back) = spelling.cut_last(':')
+  range = back else return false
+  _ = parse_range(range) catch _ { return false }
+  is_bare_ipv6(front.cut('/').0)
 }
 
 fn parse_host_part(spelling: Str) -> HostPart fails PatternProblem {
@@ -134,6 +146,19 @@ pub proof fn pattern_keeps_its_port(front: Str, digits: Str, text: Str, address:
       and pattern.hosts is :network(network)
       and network.first == address.unmapped()
       and is_one_address(network)
+  }
+
+  prove text.find_last(':') == front.size
+  prove text.cut_last(':').0 == front and text.cut_last(':').1 == digits
+  prove not front.has('/')
+  prove front.cut('/').0 == front and front.cut('/').1 is none
+  prove not digits.has('-')
+  prove parse_range(digits) == PortRange { first: port, last: port }
+  if is_bare_ipv6(front) {
+    prove is_bare_ipv6_with_ports(text)
+  } else {
+    prove cut_port(text).0 == front and cut_port(text).1 == digits
+    prove if parse_network(address, none) returns network { is_one_address(network) }
   }
 }
 

@@ -15,7 +15,14 @@ test "a pattern prints in its normal form, which reads back" {
     ("[2001:0DB8:0::]/32:443", "[2001:db8::]/32:443"),
     ("::/0", "[::]/0"),
     ("::1/128", "[::1]"),
-    ("::1:80", "[::1:80]"),
+    ("::1", "[::1]"),
+    ("2001:db8::443", "[2001:db8::443]"),
+    ("::1:0", "[::1:0]"),
+    ("::1:8a", "[::1:8a]"),
+    ("1:2:3:4:5:6:7:80", "[1:2:3:4:5:6:7:80]"),
+    ("::ffff:10.0.0.1", "10.0.0.1"),
+    ("[::1:80]", "[::1:80]"),
+    ("2001:db8::1:443/128", "[2001:db8::1:443]"),
   )
 
   expect normal_form(spelling) == expected
@@ -33,10 +40,24 @@ test "a bad range of ports is refused" {
   expect problem_with("a.com:90-80") == :backward_range
 }
 
+test "IPv6 that could end in a port or a range needs brackets" {
+  spelling = each(
+    "::1:80",
+    "2001:db8::1:443",
+    "::ffff:a00:1",
+    "::1:10000",
+    "::1:80-90",
+    "2001:db8::/32:443",
+    "::/0:80-90",
+  )
+
+  expect problem_with(spelling) == :port_needs_brackets
+}
+
 test "a bad network is refused" {
   length = each("", "33", "08", "00", "+8", "8.", "8/8", "255.0.0.0", "18446744073709551624")
   expect problem_with("10.0.0.0/{length}") == :bad_prefix_length
-  expect problem_with(each("::/129", "2001:db8::/32:443")) == :bad_prefix_length
+  expect problem_with("::/129") == :bad_prefix_length
 }
 
 expect problem_with(each("10.1.2.3/8", "::1/127", "::ffff:10.0.0.0/8", "::ffff:0:0/95"))
@@ -59,5 +80,6 @@ test message_for {
   "a:0"    => "bad pattern a:0: a port is a number from 1 to 65535, without leading zeros"
   "a:2-1"  => "bad pattern a:2-1: the range of ports goes backward"
   "::/00"  => "bad pattern ::/00: a prefix length is a number up to 32, or 128 for IPv6, without leading zeros"
+  "::1:80" => "bad pattern ::1:80: IPv6 that could end in a port needs brackets, as in [::1]:80, [::1:80] or [fc00::]/7:80"
   "::1/8"  => "bad pattern ::1/8: the address has bits set after the prefix"
 }

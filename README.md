@@ -88,10 +88,38 @@ Connect to the destination that was returned, and not to the text of the request
 - A URL begins with `http://` or `ws://` (port 80 by default), or `https://` or `wss://` (443). Its host and port end at the first `/`, `?` or `#`, and can't have `@`, `\`, `%` or whitespace. The rest is ignored.
 
 **Limits**
-- Names are never resolved. Denying `127.0.0.0/8` doesn't deny `localhost`, or any other name that points there. To stop those, resolve the name yourself, and look up the address that you'll connect to as well.
+- Names are never resolved. Denying `127.0.0.0/8` doesn't deny `localhost`, or any other name that points there. To stop those, resolve the name yourself, and look up the address that you'll connect to as well, as shown below.
 - NAT64 and 6to4 addresses count as IPv6, so `10.0.0.0/8` matches neither `64:ff9b::10.0.0.1` nor `2002:a00:1::`. Give `64:ff9b::/96` and `2002::/16` patterns of their own.
 - `*:25` loses to any closer host part. If `*:25` denies and `*.a.com` allows, `mail.a.com:25` is allowed, until you add `*.a.com:25`.
 - Names, networks and single ports are hashed, but the ranges of one host part are searched in turn. With the most that one can have, about 65,000, a lookup takes about 0.1 ms, and adding them all takes a few seconds.
+
+### Looking up a resolved address
+```stet
+import addr
+import local/hostrules { Destination, PatternTable }
+
+type Action = allow | deny
+
+// Whether the proxy may connect to an address that a name resolved to.
+fn may_connect(policy: PatternTable<Action>, address: addr.Addr, port: u16) -> Bool {
+  // An address prints without brackets, and join_host_port adds them for IPv6.
+  destination = Destination.parse(addr.join_host_port("{address}", port)) catch _ { return false }
+  policy.lookup(destination)?.outcome == :allow
+}
+
+test "a resolved address" {
+  var policy = PatternTable<Action>.new()
+  policy.add("*:443", :allow)
+  policy.add("127.0.0.0/8", :deny)
+  policy.add("::1", :deny)
+
+  outside = addr.parse(each("192.0.2.1", "2001:db8::1:80")) else panic("it's an address")
+  expect may_connect(policy, outside, 443) and not may_connect(policy, outside, 80)
+
+  loopback = addr.parse(each("127.0.0.1", "::1", "0.0.0.0", "::")) else panic("it's an address")
+  expect not may_connect(policy, loopback, 443)
+}
+```
 
 ## Covering www names
 People write `example.com` and mean the site, which may redirect to `www.example.com`. In a table that's made with `covers_www: true`, each exact name pattern also matches its name with the one label `www` in front, on the same ports.

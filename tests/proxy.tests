@@ -1,4 +1,5 @@
-// README.md's example of a proxy.
+// README.md's examples of a proxy.
+import addr
 import hostrules { Destination, PatternTable }
 
 type Action = allow | deny
@@ -25,4 +26,24 @@ test "a proxy" {
   expect route(policy, "ads.example.com:443") is none
   expect route(policy, "10.0.0.1:8080") is none
   expect route(policy, "https://www.example.com@evil.com/") is none
+}
+
+// Whether the proxy may connect to an address that a name resolved to.
+fn may_connect(policy: PatternTable<Action>, address: addr.Addr, port: u16) -> Bool {
+  // An address prints without brackets, and join_host_port adds them for IPv6.
+  destination = Destination.parse(addr.join_host_port("{address}", port)) catch _ { return false }
+  policy.lookup(destination)?.outcome == :allow
+}
+
+test "a resolved address" {
+  var policy = PatternTable<Action>.new()
+  policy.add("*:443", :allow)
+  policy.add("127.0.0.0/8", :deny)
+  policy.add("::1", :deny)
+
+  outside = addr.parse(each("192.0.2.1", "2001:db8::1:80")) else panic("it's an address")
+  expect may_connect(policy, outside, 443) and not may_connect(policy, outside, 80)
+
+  loopback = addr.parse(each("127.0.0.1", "::1", "0.0.0.0", "::")) else panic("it's an address")
+  expect not may_connect(policy, loopback, 443)
 }

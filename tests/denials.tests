@@ -34,3 +34,9 @@ test "IPv6 without brackets doesn't swallow a port" {
   expect verdict("2001:db8::1:443", "[2001:db8::1]:443") == :bad_pattern
   expect verdict("::1 [2001:db8::1]:443", each("[::1]:80", "[2001:db8::1]:443")) == :denied
 }
+
+test "a range of addresses isn't taken for a name" {
+  range = each("192.168.1.10-20", "192.168.1.x", "192.168.1.X.:80", "!192.168.1.xxx")
+  expect verdict(range, "192.168.1.15:80") == :bad_pattern
+  expect verdict("192.168.1.0/24", "192.168.1.15:80") == :denied
+}

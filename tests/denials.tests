@@ -40,3 +40,25 @@ test "a range of addresses isn't taken for a name" {
   expect verdict(range, "192.168.1.15:80") == :bad_pattern
   expect verdict("192.168.1.0/24", "192.168.1.15:80") == :denied
 }
+
+// The ways to write one number of an address, and others with it.
+type Notation = number | range | letter | letters
+
+fn written_as(notation: Notation, number: u8) -> Text {
+  match notation {
+    :number => "{number}"
+    :range => "{number}-255"
+    :letter => "x"
+    :letters => "XXX"
+  }
+}
+
+test "what's written for some addresses denies them, or is refused" (
+  numbers: [u8; 4],
+  notations: [Notation; 3],
+) {
+  first = written_as(each(:number, :range), numbers[0])
+  rest = [0, 1, 2].map(i => written_as(notations[i], numbers[i + 1])).join(".")
+  pattern = "{each("", "*.", "!")}{first}.{rest}{each("", ".", ":80")}"
+  expect verdict(pattern, "{numbers.map(number => "{number}").join(".")}:80") != :allowed
+}

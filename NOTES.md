@@ -20,6 +20,7 @@ None.
 14. A table covers www names only if that's asked for when it's made. The option changes a lookup only for a name whose first label is `www`, and only by giving it an exact pattern for the rest of that name.
 15. No destination is `0.0.0.0` or `::`, however it was spelled. A pattern may hold them.
 16. An IP address followed by a colon and a valid port is read as that address and port, or is refused, in a destination and in a pattern.
+17. No pattern has a name that begins with a digit and is four labels of just digits, hyphens and `x`, since it would match none of the addresses that were meant.
 
 ## Other rules
 - A label may hold underscores, and may begin or end with a hyphen, apart from rule 9. A name that breaks that rule and has another fault is refused for the other one.
@@ -41,4 +42,5 @@ None.
 - An IPv6 network's brackets go around the address alone, so `[2001:db8::/32]` is refused.
 - Only `::ffff:0:0/96` is read as IPv4. The obsolete form `::10.0.0.1` is the IPv6 address `[::a00:1]`.
 - A URL with a colon and no port, such as `http://a.com:/`, is refused, and doesn't get the default.
+- A range of addresses that ends in a number, such as `10.0.x.1`, is told to write a network too.
 - If a new range overlaps several patterns, the error names the one that was added first.

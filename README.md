@@ -169,6 +169,8 @@ In a suffix list, an exception beats the wildcards above it, and otherwise the l
 
 A pattern without ports matches any port, or none. A network can't have bits set after its prefix. `::ffff:10.0.0.0/104` is `10.0.0.0/8`, but an IPv6 network wider than /96, such as `::/0`, matches no IPv4 address.
 
+Write a range of addresses as a network. `192.168.1.10-20` and `10.x.x.x` are valid names, which would match no address, so a pattern is refused if its name begins with a digit and has exactly four labels, each of just digits, hyphens and `x`. That goes by the normal form, after any `*.` or `!`. Hosts, destinations and suffix lists still accept such names. Other notations aren't caught: `192.168.x` and `10.0.0.1-10.0.0.x` are taken for names, and deny no address.
+
 Of the patterns that match, port included, the host part decides first. For a name, an exact pattern for that very name wins. Failing that, the longest exception wins, and failing that, the longest wildcard. (`covers_www` adds one step, as described above.) So a wildcard never wins where an exception matches: with `!ads.x.com` in the table, `*.cdn.ads.x.com` has no effect. To open part of that domain again, add a longer exception, such as `!cdn.ads.x.com`, or an exact pattern, with the outcome that you want.
 
 For an address, the smallest network wins, and `*` comes last. Among patterns with the same host part, the narrowest range wins, and the one without ports comes last. Their ranges may be apart or one inside the other, but `add` refuses any other overlap, and names a pattern that's in the way.
@@ -193,6 +195,7 @@ Reading a destination or a pattern from text is mostly only tested. So the rules
 - Every destination's printed form reads back as that destination.
 - No destination is `0.0.0.0` or `::`, however it was spelled.
 - An IP address, a colon and a valid port are read as just that address and port, or are refused, as a destination and as a pattern. Inside a URL, that's only tested.
+- No pattern has a name that begins with a digit and is four labels of just digits, hyphens and `x`. Any other rule for names, written without ports, is accepted as a pattern.
 - No destination or pattern holds an IPv4 address or network in its IPv6 form.
 - Text counts as a port exactly when it's 1 to 65535 in ASCII digits without leading zeros, and gives that number. A range is one port, or two in order. That a bad port gets the whole destination or pattern refused is only tested.
 

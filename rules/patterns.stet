@@ -54,6 +54,7 @@ pub type PatternProblem =
   | backward_range
   | bad_prefix_length
   | bits_after_prefix
+  | address_range
   | overlap(Pattern)
 
 pub PatternError is Shown {
@@ -70,6 +71,7 @@ pub PatternError is Shown {
       :bad_prefix_length =>
         "a prefix length is a number up to 32, or 128 for IPv6, without leading zeros"
       :bits_after_prefix => "the address has bits set after the prefix"
+      :address_range => "for a range of addresses, write a network, such as 192.168.1.0/24"
     }
 
     "bad pattern {@pattern}: {reason}"
@@ -81,7 +83,11 @@ pub fn Pattern.parse(spelling: Str) -> Pattern fails PatternError {
   // Its name is read as a rule's is, so the laws on how a rule is spelled hold for patterns too.
   claim if succeeds and result.hosts is :names(rule) { rule == Rule.parse(cut_port(spelling).0) }
   claim if not spelling.has(':') and not spelling.has('/') and Rule.parse(spelling) returns rule {
-    succeeds and result.hosts == :names(rule) and result.ports is none
+    if spells_addresses(rule.domain) {
+      fails error and error.problem == :address_range
+    } else {
+      succeeds and result.hosts == :names(rule) and result.ports is none
+    }
   }
 
   proof no_rule_is_an_address(spelling)
@@ -108,7 +114,29 @@ fn is_bare_ipv6_with_ports(spelling: Str) -> Bool {
 fn parse_host_part(spelling: Str) -> HostPart fails PatternProblem {
   (front, back) = spelling.cut('/')
   if parse_address(front) is some(first) { return :network(parse_network(first, back)) }
-  :names(Rule.parse(spelling) catch e { fail :bad_name(e) })
+  rule = Rule.parse(spelling) catch e { fail explain_bad_rule(spelling, e) }
+  if is_address_range(rule.domain) { fail :address_range }
+  :names(rule)
+}
+
+// Text that was meant for addresses isn't told that it's a bad name.
+fn explain_bad_rule(spelling: Str, error: HostError) -> PatternProblem {
+  // A range such as 10.0.x.1 ends in a number, so it was never read as a name.
+  name = trim_final_dot(spelling).trim_prefix("*.").trim_prefix("!").lower_ascii()
+  if error == :ip_address and is_address_range(name) and (name.has('-') or name.has('x')) {
+    return :address_range
+  }
+
+  :bad_name(error)
+}
+
+// 192.168.1.10-20 and 10.x.x.x are valid names, but as patterns they'd match no address.
+fn is_address_range(name: Str) -> Bool {
+  claim result == spells_addresses(name)
+
+  name.get(0) is some('0'..='9')
+    and name.bytes.all(byte => byte is '0'..='9' | '-' | 'x' | '.')
+    and name.split('.').count() == 4
 }
 
 fn parse_network(first: Addr, prefix_length: Str?) -> Net fails PatternProblem {

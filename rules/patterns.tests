@@ -54,6 +54,38 @@ test "IPv6 that could end in a port or a range needs brackets" {
   expect problem_with(spelling) == :port_needs_brackets
 }
 
+test "a range of addresses is told to be a network" {
+  spelling = each(
+    "192.168.1.10-20",
+    "192.168.1.X.:80",
+    "10.x.x.x",
+    "10.0.0-5.1-254",
+    "!192.168.1.xxx",
+    "*.1.2.3.x",
+    "１０。0.0.ｘ",
+    "10.0.X.1",
+    "!10.0.0-5.1.:80",
+  )
+
+  expect problem_with(spelling) == :address_range
+}
+
+test "other names with digits, hyphens and x are accepted" {
+  name = each(
+    "192.168.1.x.example.com",
+    "10-0-0-1.a.com",
+    "1.2.xxx",
+    "x.1.2.x",
+    "1.2.3.de",
+    "1.2.3.4.x",
+    "*.1.2.x",
+    "192.168.x",
+    "10.0.0.1-10.0.0.x",
+  )
+
+  expect normal_form(name) == name
+}
+
 test "a bad network is refused" {
   length = each("", "33", "08", "00", "+8", "8.", "8/8", "255.0.0.0", "18446744073709551624")
   expect problem_with("10.0.0.0/{length}") == :bad_prefix_length
@@ -83,3 +115,6 @@ test message_for {
   "::1:80" => "bad pattern ::1:80: IPv6 that could end in a port needs brackets, as in [::1]:80, [::1:80] or [fc00::]/7:80"
   "::1/8"  => "bad pattern ::1/8: the address has bits set after the prefix"
 }
+
+expect message_for("10.x.x.x")
+  == "bad pattern 10.x.x.x: for a range of addresses, write a network, such as 192.168.1.0/24"

@@ -1,5 +1,5 @@
 // Tries to get past a denial, in a table that allows everything else.
-import hostrules { Destination, PatternTable }
+import hostrules { Destination, Host, PatternTable, SuffixList }
 
 type Verdict = allowed | denied | bad_pattern | bad_destination
 
@@ -39,6 +39,12 @@ test "a range of addresses isn't taken for a name" {
   range = each("192.168.1.10-20", "192.168.1.x", "192.168.1.X.:80", "!192.168.1.xxx")
   expect verdict(range, "192.168.1.15:80") == :bad_pattern
   expect verdict("192.168.1.0/24", "192.168.1.15:80") == :denied
+}
+
+test "only a pattern is refused for looking like such a range" {
+  name = each("192.168.1.x", "192.168.1.10-20")
+  expect verdict("", "{name}:80") == :allowed
+  expect SuffixList.parse(name).suffix(Host.parse("a.{name}")) == name
 }
 
 // The ways to write one number of an address, and others with it.

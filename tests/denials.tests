@@ -68,3 +68,17 @@ test "what's written for some addresses denies them, or is refused" (
   pattern = "{each("", "*.", "!")}{first}.{rest}{each("", ".", ":80")}"
   expect verdict(pattern, "{numbers.map(number => "{number}").join(".")}:80") != :allowed
 }
+
+fn reason_for_destination(spelling: Str) -> Text {
+  _ = Destination.parse(spelling) catch e { return "{e}" }
+  "accepted"
+}
+
+test "a pattern with a bad address gets the reason that the destination does" {
+  address =
+    each("10.0.0.256", "[fe80::1%eth0]", "127.1", "010.0.0.1", "１０.0.0.1", "[::g]", "[::1")
+  pattern = address + each("", ":80", "/8", "/8:80-90")
+  var policy = PatternTable<()>.new()
+  expect policy.add(pattern, ()) fails e
+    and "{e}" == "bad pattern {pattern}: {reason_for_destination(address)}"
+}

@@ -43,4 +43,5 @@ None.
 - Only `::ffff:0:0/96` is read as IPv4. The obsolete form `::10.0.0.1` is the IPv6 address `[::a00:1]`.
 - A URL with a colon and no port, such as `http://a.com:/`, is refused, and doesn't get the default.
 - A range of addresses that ends in a number, such as `10.0.x.1`, is told to write a network too.
+- A pattern without `*` or `!` is told what an address has to look like if its host part, before any `/`, would be told so as a destination.
 - If a new range overlaps several patterns, the error names the one that was added first.

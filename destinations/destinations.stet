@@ -116,7 +116,7 @@ fn is_bare_ipv6_with_port(spelling: Str) -> Bool {
   back is some(digits) and is_bare_ipv6(front) and parse_port(digits) is not none
 }
 
-fn parse_target(spelling: Str) -> Target fails DestinationError {
+pub fn parse_target(spelling: Str) -> Target fails DestinationError {
   if parse_address(spelling)?.unmapped() is some(address) {
     if address is :v4(0) | :v6(0, 0) { fail :unspecified_address }
     return :address(address)

@@ -4,7 +4,7 @@ must only panic explicitly
 
 import addr { Addr, Net }
 import ../destinations/addresses { address_text, is_bare_ipv6, parse_address }
-import ../destinations/destinations { Target }
+import ../destinations/destinations { DestinationError, Target, parse_target }
 import ../destinations/networks {
   bit_count, is_normal, is_one_address, network_text, unmapped_network,
 }
@@ -55,6 +55,7 @@ pub type PatternProblem =
   | bad_prefix_length
   | bits_after_prefix
   | address_range
+  | bad_address
   | overlap(Pattern)
 
 pub PatternError is Shown {
@@ -72,6 +73,7 @@ pub PatternError is Shown {
         "a prefix length is a number up to 32, or 128 for IPv6, without leading zeros"
       :bits_after_prefix => "the address has bits set after the prefix"
       :address_range => "for a range of addresses, write a network, such as 192.168.1.0/24"
+      :bad_address => "{DestinationError.bad_address}"
     }
 
     "bad pattern {@pattern}: {reason}"
@@ -125,6 +127,12 @@ fn explain_bad_rule(spelling: Str, error: HostError) -> PatternProblem {
   name = trim_final_dot(spelling).trim_prefix("*.").trim_prefix("!").lower_ascii()
   if error == :ip_address and is_address_range(name) and (name.has('-') or name.has('x')) {
     return :address_range
+  }
+
+  // Only a name can follow a mark.
+  if spelling.get(0) is some('*' | '!') { return :bad_name(error) }
+  _ = parse_target(spelling.cut('/').0) catch e {
+    if e == :bad_address { return :bad_address }
   }
 
   :bad_name(error)

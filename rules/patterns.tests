@@ -95,11 +95,13 @@ test "a bad network is refused" {
 expect problem_with(each("10.1.2.3/8", "::1/127", "::ffff:10.0.0.0/8", "::ffff:0:0/95"))
   == :bits_after_prefix
 
+expect problem_with(each("10.0.0.256", "127.1", "10/8", "[2001:db8::/32]", "[fe80::1%eth0]"))
+  == :bad_address
+
 test "what isn't an address or a network has to be a rule" {
-  expect problem_with(each("!10.0.0.1", "*.10.0.0.1", "127.1")) == :bad_name(:ip_address)
-  expect problem_with(each("!10.0.0.0/8", "a.com/8", "10/8")) == :bad_name(:bad_character('/'))
-  expect problem_with(each("[2001:db8::/32]", "[10.0.0.1]", "[fe80::1%eth0]"))
-    == :bad_name(:bad_character('['))
+  expect problem_with(each("!10.0.0.1", "*.10.0.0.1", "!::1")) == :bad_name(:ip_address)
+  expect problem_with(each("!10.0.0.0/8", "a.com/8")) == :bad_name(:bad_character('/'))
+  expect problem_with("[10.0.0.1]") == :bad_name(:bad_character('['))
   expect problem_with("https://a.com") == :url
 }
 

@@ -21,6 +21,7 @@ None.
 15. No destination is `0.0.0.0` or `::`, however it was spelled. A pattern may hold them.
 16. An IP address followed by a colon and a valid port is read as that address and port, or is refused, in a destination and in a pattern.
 17. No pattern has a name that begins with a digit and is four labels of just digits, hyphens and `x`, since it would match none of the addresses that were meant.
+18. A wildcard is listed as hidden exactly when a single exception matches every destination that it does, port included. One that's listed never wins a lookup.
 
 ## Other rules
 - A label may hold underscores, and may begin or end with a hyphen, apart from rule 9. A name that breaks that rule and has another fault is refused for the other one.

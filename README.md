@@ -41,6 +41,7 @@ demo/main.stet is a whole program. Build it with `stet build demo/main.stet -o t
 | `policy.lookup(destination)` | Returns the closest `pattern` that matches and its `outcome`, or none. A pattern has `hosts`, which is `:names(rule)` or `:network(network)`, and any `ports`. |
 | `policy.closest(host)` | Does the same for a plain host, which is a destination with no port. |
 | `policy.warnings(suffixes)` | Lists the patterns that span many owners, in the table's order. Call it once the table is built. |
+| `policy.hidden_wildcards()` | Lists each `wildcard` that can never win, with the `exception` that hides it, in the table's order. Call it once the table is built. |
 
 Once a host has been allowed, connect to `host.text` and not to the spelling that you were given, since other libraries may convert a Unicode name differently.
 
@@ -149,6 +150,28 @@ test "a site and its www name" {
 - For `www.a.com`, of the patterns that match, port included, `www.a.com` comes first, then `!www.a.com`, then `a.com`, and then the other exceptions and the wildcards. So `a.com` beats `!a.com` for both names.
 - A lookup returns the pattern that was added, and the host keeps its `www`. `a.com` and `www.a.com` are different host parts, so both can be added, with any ports.
 - An exact pattern gets a warning if its two names don't share an owner, as when either is a shared suffix. That includes a name of one label, such as `localhost`. It still matches both.
+
+## Hidden wildcards
+An exception beats every wildcard, so a wildcard that denies does nothing under an exception that allows. `add` accepts both, and `warnings` doesn't report them, so check `hidden_wildcards` too. It needs no suffix list.
+
+```stet
+import local/hostrules { PatternTable }
+
+type Action = allow | deny
+
+test "a denial that does nothing" {
+  var policy = PatternTable<Action>.new()
+  policy.add("!a.com", :allow)
+  policy.add("*.internal.a.com", :deny)  // "!internal.a.com" would work.
+
+  expect policy.hidden_wildcards().map(hidden => "{hidden}")
+    == ["*.internal.a.com has no effect, since !a.com matches all that it does"]
+}
+```
+
+- A wildcard is hidden when a single exception matches every destination that it does, port included. It's listed once, with the first such exception that was added, whatever their outcomes.
+- One that only several exceptions together cover isn't listed, although it never wins either. `*.b.com:85-95` is an example, under `!b.com:80-90` and `!b.com:91-99`.
+- `!c.com:1-65535` doesn't hide `*.c.com`, which also matches a destination with no port.
 
 ## Rules
 A suffix list has the format of the Public Suffix List, with one rule on each line and comments that begin with `//`. The package doesn't come with a list.

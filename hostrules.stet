@@ -9,6 +9,7 @@ pub module
 import ./destinations/destinations
 import ./destinations/ports
 import ./names/hosts
+import ./rules/hidden
 import ./rules/patterns
 import ./rules/rules
 import ./rules/suffixes
@@ -36,3 +37,4 @@ pub type HostPart = patterns.HostPart
 pub type PatternError = patterns.PatternError
 pub type PatternProblem = patterns.PatternProblem
 pub type Warning = warnings.Warning
+pub type HiddenWildcard = hidden.HiddenWildcard

@@ -17,6 +17,10 @@ pub fn PortRange.size(self) -> Int { @last - @first + 1 }
 
 pub fn PortRange.has(self, port: Port) -> Bool { @first <= port <= @last }
 
+pub fn PortRange.contains(self, other: PortRange) -> Bool {
+  @first <= other.first and other.last <= @last
+}
+
 // Whether two ranges overlap while neither contains the other.
 pub fn PortRange.crosses(self, other: PortRange) -> Bool {
   @first < other.first <= @last < other.last or other.first < @first <= other.last < @last

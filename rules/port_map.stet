@@ -63,6 +63,24 @@ pub fn PortMap.find_clash(self, ports: PortRange?) -> Slot? {
   Slot { ports: other, position }
 }
 
+// Finds the position of the first pattern that matches every port that these do. Only a pattern
+// without ports covers another, since no range matches a destination that has no port.
+pub fn PortMap.first_covering(self, ports: PortRange?) -> Size? {
+  var first = @without_ports
+  wanted = ports else return first
+  if wanted.size() == 1 { first = earlier(first, @singles.get(wanted.first)) }
+  for (range, position) in @ranges {
+    if range.contains(wanted) { first = earlier(first, position) }
+  }
+
+  first
+}
+
+// Returns the lower of two positions, or the one that there is.
+pub fn earlier(a: Size?, b: Size?) -> Size? {
+  if (a, b) is (some(x), some(y)) { min(x, y) } else { a else b }
+}
+
 fn PortMap.single(self, port: Port) -> Slot? {
   Slot { ports: PortRange { first: port, last: port }, position: try @singles.get(port) }
 }

@@ -8,9 +8,10 @@ import ../destinations/networks { bit_count }
 import ../destinations/ports { Port }
 import ../names/domains { is_within, parent, parent_skips_nothing }
 import ../names/hosts { Host }
+import ./hidden { HiddenWildcard }
 import ./network_map { NetworkMap }
 import ./patterns { Pattern, PatternError, conflicts, has_rule, is_closer, matches }
-import ./port_map { PortMap, Slot }
+import ./port_map { PortMap, Slot, earlier }
 import ./rules { Kind, RuleMap }
 import ./suffixes { SuffixList }
 import ./warnings { Warning, find_warnings, is_justified, is_narrow }
@@ -243,6 +244,36 @@ pub fn PatternTable.warnings(self, suffixes: SuffixList) -> List<Warning> {
   claim every warning in result { is_justified(warning, suffixes, @covers_www) }
 
   find_warnings(@entries.map(entry => entry.pattern), suffixes, @covers_www)
+}
+
+// Returns each wildcard that a single exception hides, in the table's order, with the first such
+// exception that was added.
+pub fn PatternTable.hidden_wildcards(self) -> List<HiddenWildcard> {
+  var found = List<HiddenWildcard>()
+  for entry in @entries {
+    if @find_hiding(entry.pattern) is some(at) {
+      found.push(HiddenWildcard { wildcard: entry.pattern, exception: @entries[at].pattern })
+    }
+  }
+
+  found
+}
+
+// If this is a wildcard, finds the first exception that's at or above its domain, and has its
+// ports.
+fn PatternTable.find_hiding(self, pattern: Pattern) -> Size? {
+  :names(rule) = pattern.hosts else return none
+  if rule.kind != :wildcard { return none }
+
+  var rest: Str = rule.domain, first: Size? = none
+  while rest != "" {
+    decreases rest.size
+
+    first = earlier(first, @names.get(:exception, rest)?.first_covering(pattern.ports))
+    rest = parent(rest)
+  }
+
+  first
 }
 
 // Whether the pattern at this position matches, and is closer than every other that does.

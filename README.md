@@ -92,7 +92,7 @@ Connect to the destination that was returned, and not to the text of the request
 - Names are never resolved. Denying `127.0.0.0/8` doesn't deny `localhost`, or any other name that points there. To stop those, resolve the name yourself, and look up the address that you'll connect to as well, as shown below.
 - NAT64 and 6to4 addresses count as IPv6, so `10.0.0.0/8` matches neither `64:ff9b::10.0.0.1` nor `2002:a00:1::`. Give `64:ff9b::/96` and `2002::/16` patterns of their own.
 - `*:25` loses to any closer host part. If `*:25` denies and `*.a.com` allows, `mail.a.com:25` is allowed, until you add `*.a.com:25`.
-- Names, networks and single ports are hashed, but the ranges of one host part are searched in turn. With the most that one can have, about 65,000, a lookup takes about 0.1 ms, and adding them all takes a few seconds.
+- Names, networks and single ports are hashed, but the ranges of one host part are searched in turn. With the most that one can have, about 65,000, a lookup takes about 0.1 ms, and adding them all takes a few seconds. `hidden_wildcards` takes about as long as one lookup for each wildcard.
 
 ### Looking up a resolved address
 ```stet
@@ -252,4 +252,4 @@ The proofs cover calls that return, and rely on what Stet's own libraries claim,
 - Which reason is given for a refused name, destination or bad pattern, and the wording of errors and warnings.
 - Speed.
 
-tests/model.tests compares suffixes, patterns and warnings with a slow model, on generated rules, and tests/destination_model.tests compares tables of ports and networks with another, both with and without `covers_www`. test/uts46.py compares every Unicode character with the table in Python's `idna` package, and is skipped if that's missing or has another version of Unicode. tests/long_names.tests tries each call with rules and hosts of a megabyte, and test/large.stet runs 400,000 rules, 200,000 patterns, 200,000 more that cover www names, and names of several megabytes. test/large_destinations.stet runs 200,000 each of names, IPv4 networks and IPv6 networks, all with ports.
+tests/model.tests compares suffixes, patterns, warnings and hidden wildcards with a slow model, on generated rules, and tests/destination_model.tests compares tables of ports and networks with another, both with and without `covers_www`. test/uts46.py compares every Unicode character with the table in Python's `idna` package, and is skipped if that's missing or has another version of Unicode. tests/long_names.tests tries each call with rules and hosts of a megabyte, and test/large.stet runs 400,000 rules, 200,000 patterns, 200,000 more that cover www names, 100,000 hidden wildcards, and names of several megabytes. test/large_destinations.stet runs 200,000 each of names, IPv4 networks and IPv6 networks, all with ports.

@@ -29,8 +29,24 @@ fn www_names() {
   check(policy.warnings(SuffixList.parse("com")).is_empty(), "a long pattern's warning")
 }
 
+fn hidden_wildcards() {
+  var policy = PatternTable<()>.new()
+  for n in 1..=100_000 {
+    policy.add("!site{n}.com", ())
+    policy.add("*.cdn.site{n}.com", ())
+  }
+
+  found = policy.hidden_wildcards()
+  check(found.size == 100_000, "the number of hidden wildcards")
+  for i, hidden in found {
+    check("{hidden.wildcard}" == "*.cdn.site{i + 1}.com", "a hidden wildcard")
+    check("{hidden.exception}" == "!site{i + 1}.com", "the exception that hides it")
+  }
+}
+
 fn main() {
   www_names()
+  hidden_wildcards()
 
   var list_text = "", policy = PatternTable<Int>.new()
   for n in 0..rule_count {

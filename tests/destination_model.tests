@@ -1,21 +1,21 @@
 // Compares tables of ports and networks with a slow model, in which a range is a list of ports and
 // an address is a list of bits. The model calls nothing of the package's.
-import hostrules { Destination, Host, PatternError, PatternTable }
+import hostrules { Destination, HiddenWildcard, Host, PatternError, PatternTable }
 
 // With so few ports, ranges often touch and overlap.
 type ModelPort = Int where 1 <= it <= 5
 
 // Each rule has the names that it matches, and any that it gains in a table that covers www names.
 // They go from the closest to the widest.
-table NameRule    | written: Str | matched: Str                                  | gained: Str {
-  www_exact       | "www.c.b.a"  | "www.c.b.a"                                   | "www.www.c.b.a"
-  www_exception   | "!www.c.b.a" | "www.c.b.a www.www.c.b.a"                     | ""
-  exact           | "c.b.a"      | "c.b.a"                                       | "www.c.b.a"
-  long_exception  | "!c.b.a"     | "c.b.a d.c.b.a www.c.b.a www.www.c.b.a"       | ""
-  short_exception | "!b.a"       | "b.a c.b.a d.c.b.a www.c.b.a www.www.c.b.a"   | ""
-  long_wildcard   | "*.c.b.a"    | "d.c.b.a www.c.b.a www.www.c.b.a"             | ""
-  short_wildcard  | "*.a"        | "b.a c.b.a d.c.b.a www.c.b.a www.www.c.b.a"   | ""
-  star            | "*"          | "a b.a c.b.a d.c.b.a www.c.b.a www.www.c.b.a" | ""
+table NameRule    | written: Str | matched: Str                                    | gained: Str {
+  www_exact       | "www.c.b.a"  | "www.c.b.a"                                     | "www.www.c.b.a"
+  www_exception   | "!www.c.b.a" | "www.c.b.a www.www.c.b.a"                       | ""
+  exact           | "c.b.a"      | "c.b.a"                                         | "www.c.b.a"
+  long_exception  | "!c.b.a"     | "c.b.a d.c.b.a www.c.b.a www.www.c.b.a"         | ""
+  short_exception | "!b.a"       | "b.a c.b.a d.c.b.a www.c.b.a www.www.c.b.a"     | ""
+  long_wildcard   | "*.c.b.a"    | "d.c.b.a www.c.b.a www.www.c.b.a"               | ""
+  short_wildcard  | "*.a"        | "e.a b.a c.b.a d.c.b.a www.c.b.a www.www.c.b.a" | ""
+  star            | "*"          | "a e.a b.a c.b.a d.c.b.a www.c.b.a www.www.c.b.a" | ""
 }
 
 // The fixed bits that come before the drawn ones: at each end of an address, and across the middle
@@ -164,4 +164,29 @@ fn address_distance(hosts: ModelHosts, address: [Bool]) -> Int? {
       if is_inside { address.size - start.size } else { none }
     }
   }
+}
+
+// Whether a pattern is an exception that matches every name and port that a wildcard does.
+fn hides(exception: ModelPattern, wildcard: ModelPattern) -> Bool {
+  (:names(outer), :names(inner)) = (exception.hosts, wildcard.hosts) else return false
+  outer.written.starts_with("!")
+    and inner.written.starts_with("*")
+    and inner.matched.words().all(name => outer.matched.words().has(name))
+    and ports_of(wildcard).all(port => ports_of(exception).has(port))
+}
+
+type NamePatterns = List<(NameRule, (ModelPort, ModelPort)?)> where it.size <= 40
+
+test "the hidden wildcards are the model's" (drawn: NamePatterns, is_long: Bool) {
+  patterns = table_of(
+    drawn.map(((rule, ends)) => (ModelPattern { hosts: :names(rule), ends }, is_long)),
+    each(false, true),
+  )
+
+  expected = patterns.entries.filter_map(entry => {
+    first = try patterns.entries.first_where(other => hides(other.outcome, entry.outcome))
+    HiddenWildcard { wildcard: entry.pattern, exception: first.pattern }
+  })
+
+  expect patterns.hidden_wildcards() == expected
 }

@@ -57,3 +57,10 @@ test "every call copes with long rules, patterns and hosts together" {
     expect patterns.closest(outside)?.outcome == "*.example.com"
   }
 }
+
+test "a wildcard with many labels doesn't stall the list of hidden ones" {
+  var patterns = PatternTable<()>.new()
+  name = long_name(each(Shape.all), "site.com")
+  for rule in ordinary_rules() + ["*.{name}", "!site.com"] { patterns.add(rule, ()) }
+  expect patterns.hidden_wildcards().map(hidden => "{hidden.exception}") == ["!site.com"]
+}

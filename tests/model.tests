@@ -152,3 +152,25 @@ test "the patterns that span many owners get a warning each, in the table's orde
 
   expect warnings.map(warning => "{warning.pattern}") == expected
 }
+
+test "the hidden wildcards are those whose names one exception all has" (
+  drawn: List<ModelRule>,
+  style: Style,
+) {
+  covers_www = each(false, true)
+  patterns = pattern_table(drawn, style, covers_www)
+  rules = patterns.entries.map(entry => entry.outcome)
+
+  var expected = List<Text>()
+  for rule in rules.filter(rule => rule is :wildcard(_)) {
+    names = all_names(5).filter(name => closeness(rule, name, covers_www) is not none)
+    hiding = rules.first_where(other => {
+      other is :exception(_) and names.all(name => closeness(other, name, covers_www) is not none)
+    })
+
+    if hiding is some(exception) { expected.push("{rule_text(rule)} {rule_text(exception)}") }
+  }
+
+  found = patterns.hidden_wildcards()
+  expect found.map(hidden => "{hidden.wildcard} {hidden.exception}") == expected
+}

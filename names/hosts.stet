@@ -124,10 +124,14 @@ spec fn is_number(label: [u8]) -> Bool {
     or (label.starts_with("0x") and every byte in label[2..] { byte is '0'..='9' | 'a'..='f' })
 }
 
-// Whether some label begins with "xn--" and ends with a hyphen, as "xn--" itself does.
+// In an "xn--" label, the last hyphen divides the ASCII characters from the code for the others. An
+// encoder writes it only with something on each side. So a label is a disguise if it ends with a
+// hyphen, as "xn--" itself does, or if its last hyphen comes straight after the "xn--".
 pub spec fn is_disguised(name: [u8]) -> Bool {
   any label in name.parts('.') {
-    label.size >= 4 and label[..4] == "xn--" and label.last() == '-'
+    label.size >= 4
+      and label[..4] == "xn--"
+      and (label.last() == '-' or label.find_last('-') == 4)
   }
 }
 

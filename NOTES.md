@@ -12,7 +12,7 @@ None.
 6. A pattern that gets no warning never matches the hosts of two owners, nor two addresses unless both are in a private, loopback or link-local network.
 7. A suffix list that's accepted has every rule of its text, since a dropped rule makes many owners look like one.
 8. In a table, a destination that an exception matches, port included, never gets a wildcard's outcome, whatever the order of the table.
-9. No accepted host, destination, rule or pattern has an `xn--` label that ends with a hyphen, however it was spelled.
+9. No accepted host, destination, rule or pattern has an `xn--` label that ends with a hyphen, or one that begins with `xn---` and has no later hyphen, however it was spelled.
 10. An accepted suffix list has at least one rule.
 11. Every accepted spelling of one destination gets the same outcome, and its printed form reads back as that destination.
 12. A pattern never matches a port outside its range, or an address outside its network. Only `*` matches both names and addresses.
@@ -24,7 +24,7 @@ None.
 18. A wildcard is listed as hidden exactly when a single exception matches every destination that it does, port included. One that's listed never wins a lookup.
 
 ## Other rules
-- A label may hold underscores, and may begin or end with a hyphen, apart from rule 9. A name that breaks that rule and has another fault is refused for the other one.
+- A label may hold underscores, and may begin or end with a hyphen, apart from rule 9. A name that breaks that rule and has another fault is refused for the other one. One that breaks it in both ways is refused for the hyphen at the end.
 - Names and labels have no length limit, since the spec gives none. A name that's accepted may be too long for DNS.
 - Whitespace around a name isn't trimmed, and two trailing dots are refused.
 - Unicode names are folded as in browsers, but invisible characters are refused, even the joiners that some Persian and Sinhala names have. The `xn--` form of such a name is accepted.

@@ -45,7 +45,7 @@ demo/main.stet is a whole program. Build it with `stet build demo/main.stet -o t
 
 Once a host has been allowed, connect to `host.text` and not to the spelling that you were given, since other libraries may convert a Unicode name differently.
 
-A host, a destination, a suffix rule or a pattern is refused if a label of its normal form begins with `xn--` and ends with a hyphen, as `xn--` itself does. Such a label is a disguise: a program that decodes `xn--example-.com` gets `example.com`. That's the only check on `xn--` labels. The others are taken as they're written, and aren't decoded, so an accepted name may not be a valid international one. Some Unicode names that browsers refuse are accepted too, such as `a⿰b.com`, or one that begins with an accent.
+A host, a destination, a suffix rule or a pattern is refused if a label of its normal form begins with `xn--` and ends with a hyphen, as `xn--` itself does. Such a label is a disguise: a program that decodes `xn--example-.com` gets `example.com`. So is a label that begins with `xn---` and has no later hyphen, which is refused too: common decoders read `xn---e1afmkfd` as they do `xn--e1afmkfd`. Those are the only checks on `xn--` labels. The others are taken as they're written, and aren't decoded, so an accepted name may not be a valid international one. Some Unicode names that browsers refuse are accepted too, such as `a⿰b.com`, or one that begins with an accent.
 
 ## In a proxy
 ```stet
@@ -207,7 +207,7 @@ Reading a destination or a pattern from text is mostly only tested. So the rules
 
 **Names and rules**
 - Every `Host` is lower-case ASCII with no empty label, and its last label isn't a number.
-- No host, suffix rule or pattern has a label that begins with `xn--` and ends with a hyphen, however it was spelled.
+- No host, suffix rule or pattern has a label that begins with `xn--` and ends with a hyphen, or that begins with `xn---` and has no later hyphen, however it was spelled.
 - A name of ASCII letters, digits, hyphens, underscores and dots is refused only if it has such a label or an empty one, or its last label is a decimal or hexadecimal number.
 - A rule's kind is the one that its `*.` or `!` says, and the name after that is read just as a host's is.
 - Letter case and a trailing dot never change how an ASCII host or rule is read, or whether it's accepted.

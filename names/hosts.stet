@@ -17,7 +17,13 @@ pub Host is Shown {
   fn text(self) -> Text { @text }
 }
 
-pub type HostError = empty | empty_label | bad_character(Char) | ip_address | disguised_label
+pub type HostError =
+  | empty
+  | empty_label
+  | bad_character(Char)
+  | ip_address
+  | disguised_label
+  | extra_hyphen
 
 pub HostError is Shown {
   fn text(self) -> Text {
@@ -27,6 +33,8 @@ pub HostError is Shown {
       :bad_character(c) => "a host name can't contain U+{Int(c).hex(4).upper_ascii()}"
       :ip_address => "an IP address, or a name that ends in a number, isn't a host name"
       :disguised_label => "an xn-- label can't end with a hyphen, which disguises another name"
+      :extra_hyphen =>
+        "a label that begins with xn--- and has no later hyphen disguises another name"
     }
   }
 }
@@ -70,7 +78,7 @@ fn find_problem(name: Str) -> HostError? {
 
   if name[0] == '.' or name[name.size - 1] == '.' or name.contains("..") { return :empty_label }
   if ends_in_number(name) { return :ip_address }
-  if has_disguised_label(name) { :disguised_label } else { none }
+  find_disguise(name)
 }
 
 // Underscores are in real names, such as _dmarc.example.com.
@@ -93,14 +101,26 @@ fn ends_in_number(name: Str) -> Bool {
   }
 }
 
-// Such a label encodes nothing but ASCII. So xn--example-.com would get past the rules for
-// example.com, and then be that name to a program that decodes it.
-fn has_disguised_label(name: Str) -> Bool {
-  claim result == is_disguised(name)
+// A disguised name would get past the rules for another, and then be that name to a program that
+// decodes it. xn--example-.com is example.com, and xn---tda.de is xn--tda.de, or ü.de.
+fn find_disguise(name: Str) -> HostError? {
+  claim (result is not none) == is_disguised(name)
 
   // Most names have no "xn--", and splitting them would nearly double the time of a parse.
-  name.contains("xn--")
-    and name.split('.').any(label => label.starts_with("xn--") and label.ends_with("-"))
+  if not name.contains("xn--") { return none }
+  if name.split('.').any(label => label.starts_with("xn--") and label.ends_with("-")) {
+    return :disguised_label
+  }
+
+  if name.contains("xn---") and name.split('.').any(has_extra_hyphen) {
+    :extra_hyphen
+  } else {
+    none
+  }
+}
+
+fn has_extra_hyphen(label: Str) -> Bool {
+  label.strip_prefix("xn---") is some(code) and not code.has('-')
 }
 
 // One or more labels of lower-case letters, digits, hyphens and underscores, with dots between.
@@ -129,9 +149,7 @@ spec fn is_number(label: [u8]) -> Bool {
 // hyphen, as "xn--" itself does, or if its last hyphen comes straight after the "xn--".
 pub spec fn is_disguised(name: [u8]) -> Bool {
   any label in name.parts('.') {
-    label.size >= 4
-      and label[..4] == "xn--"
-      and (label.last() == '-' or label.find_last('-') == 4)
+    label.size >= 4 and label[..4] == "xn--" and (label.last() == '-' or label.find_last('-') == 4)
   }
 }
 

@@ -53,12 +53,27 @@ test "a disguised name that has another fault is refused for that one" {
   expect Host.parse("xn--a-.1") fails :ip_address
   expect Host.parse("xn--a-..com") fails :empty_label
   expect Host.parse("xn--a-.com:443") fails :bad_character(':')
+  expect Host.parse("xn---a.1") fails :ip_address
+  expect Host.parse(each("xn---.com", "xn---a.xn--b-")) fails :disguised_label
 }
 
 test "other labels with xn-- or a final hyphen are accepted" {
-  name = each("xn--bcher-kva.de", "xn--a.com", "example-.com", "axn--b-.com")
+  name = each(
+    "xn--bcher-kva.de",
+    "xn--e1afmkfd.xn--p1ai",
+    "xn--a.com",
+    "example-.com",
+    "axn--b-.com",
+    "axn---b.com",
+  )
   expect Host.parse(name).text == name
   expect Host.parse("bücher-.de").text == "xn--bcher--3ya.de"
+}
+
+test "so is a third hyphen that's one of the label's own characters" {
+  (unicode_name, name) = each(("-aü.de", "xn---a-yka.de"), ("-ü.de", "xn----eha.de"))
+
+  expect Host.parse(each(unicode_name, name)).text == name
 }
 
 test "so are the Unicode names that only browsers refuse" {
@@ -71,6 +86,8 @@ test "each refusal has a message" {
   expect "{HostError.empty_label}" == "the host name has an empty label"
   expect "{HostError.disguised_label}"
     == "an xn-- label can't end with a hyphen, which disguises another name"
+  expect "{HostError.extra_hyphen}"
+    == "a label that begins with xn--- and has no later hyphen disguises another name"
 }
 
 test "a Unicode name is the same host as its ASCII form" {

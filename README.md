@@ -237,6 +237,7 @@ Reading a destination or a pattern from text is mostly only tested. So the rules
 - A destination that an exception matches, port included, never gets a wildcard's outcome.
 - The only change that `covers_www` makes to a lookup is to give a name such as `www.a.com` the pattern `a.com`. For that name, of the patterns that match, `a.com` always beats the wildcards and `!a.com`, and never beats `www.a.com` or `!www.a.com`.
 - `add` stores the pattern and its outcome. It fails exactly when the pattern is bad, is there already or partly overlaps another, and then changes nothing. An overlap's error names a pattern that it overlaps.
+- `hidden_wildcards` lists just the wildcards that a single exception hides, once each and in the table's order, with the first such exception. A wildcard that it lists never wins a lookup.
 - If a pattern gets no warning, any two different hosts that it matches share an owner, and any two different addresses are in one local network. The list of local networks is only tested.
 - Each warning about names gives a domain that its pattern covers, and under which the list says that unrelated owners have names. Warnings come in the table's order, and no pattern gets two.
 - An exact pattern gets a warning only if the table covers www names and its two names don't share an owner.

@@ -1,11 +1,12 @@
 // Laws that span several calls. This file is only here for its proofs, and users can't import it.
 import addr { Addr, Net, shares_prefix }
-import ./destinations/destinations { Destination }
+import ./destinations/destinations { Destination, Target }
 import ./destinations/ports { Port, allows }
-import ./names/domains { is_within, is_www_name, parent }
+import ./names/domains { is_within, is_www_name, parent, parent_skips_nothing }
 import ./names/hosts { Host }
 import ./names/idna { ends_with_dot, is_dot }
-import ./rules/patterns { matches, matches_name }
+import ./rules/hidden { hides }
+import ./rules/patterns { Pattern, has_rule, matches, matches_name }
 import ./rules/rules { Kind, Rule, mark_size }
 import ./rules/suffixes { SuffixList, read_line, split_lines }
 import ./rules/tables { PatternTable }
@@ -165,6 +166,62 @@ pub proof fn excepted_host_gets_no_wildcard(
       and chosen.pattern.hosts is :names(winner)
       and winner.kind != :wildcard
   }
+}
+
+// A wildcard that's listed as hidden never wins a lookup.
+pub proof fn hidden_wildcard_never_wins(
+  patterns: PatternTable<Int>,
+  destination: Destination,
+  host: Host,
+) {
+  claim every hidden in patterns.hidden_wildcards() {
+    patterns.lookup(destination)?.pattern != hidden.wildcard
+      and patterns.closest(host)?.pattern != hidden.wildcard
+  }
+}
+
+// An exception that hides a wildcard matches every destination that the wildcard does.
+pub proof fn hiding_leaves_nothing(
+  exception: Pattern,
+  wildcard: Pattern,
+  target: Target,
+  port: Port?,
+  covers_www: Bool,
+) {
+  require hides(exception, wildcard) and matches(wildcard, target, port, covers_www)
+
+  claim matches(exception, target, port, covers_www)
+}
+
+// No hidden wildcard is missed. If an exception matches even two of the names that are one label
+// under a wildcard's domain, on all of the wildcard's ports, then it hides the wildcard.
+pub proof fn covering_is_hiding(
+  exception: Pattern,
+  wildcard: Pattern,
+  a: Host,
+  b: Host,
+  covers_www: Bool,
+) {
+  require exception.hosts is :names(outer) and outer.kind == :exception
+  require a != b and parent(a.text) == parent(b.text)
+  require has_rule(wildcard, :wildcard, parent(a.text))
+  require every port: Port? {
+    if allows(wildcard.ports, port) {
+      matches(exception, :name(a), port, covers_www)
+        and matches(exception, :name(b), port, covers_www)
+    }
+  }
+
+  claim hides(exception, wildcard)
+
+  // The ends of the wildcard's range settle it, or having no port does.
+  prove allows(exception.ports, wildcard.ports?.first)
+    and allows(exception.ports, wildcard.ports?.last)
+  prove matches(exception, :name(a), wildcard.ports?.first, covers_www)
+  prove matches(exception, :name(b), wildcard.ports?.first, covers_www)
+
+  parent_skips_nothing(a.text, a.text)
+  parent_skips_nothing(b.text, b.text)
 }
 
 // If a pattern gets no warning, any two hosts that it matches share an owner.

@@ -78,6 +78,12 @@ pub spec fn clashes(a: PortRange?, b: PortRange?) -> Bool {
       and not is_inside(y, x))
 }
 
+// Whether `outer` allows all that `inner` does, which may include having no port.
+pub spec fn covers(outer: PortRange?, inner: PortRange?) -> Bool {
+  wide = outer else return true
+  inner is some(narrow) and is_inside(narrow, wide)
+}
+
 spec fn is_inside(inner: PortRange, outer: PortRange) -> Bool {
   outer.first <= inner.first and inner.last <= outer.last
 }

@@ -2,7 +2,7 @@
 
 must only panic explicitly
 
-import ../destinations/ports { Port, PortRange, allows, clashes, is_narrower }
+import ../destinations/ports { Port, PortRange, allows, clashes, covers, is_narrower }
 
 // A pattern's ports, and its position in the table.
 pub data Slot { ports: PortRange?, position: Size }
@@ -63,22 +63,30 @@ pub fn PortMap.find_clash(self, ports: PortRange?) -> Slot? {
   Slot { ports: other, position }
 }
 
-// Finds the position of the first pattern that matches every port that these do. Only a pattern
-// without ports covers another, since no range matches a destination that has no port.
-pub fn PortMap.first_covering(self, ports: PortRange?) -> Size? {
-  var first = @without_ports
+// Finds the first pattern that matches every port that these do. Only a pattern without ports
+// covers another without, since no range matches a destination that has no port.
+pub fn PortMap.first_covering(self, ports: PortRange?) -> Slot? {
+  claim if result is some(chosen) { @holds(chosen) and covers(chosen.ports, ports) }
+  claim every slot: Slot {
+    if @holds(slot) and covers(slot.ports, ports) {
+      result is some(chosen) and chosen.position <= slot.position
+    }
+  }
+
+  var first = @without_ports.map(position => Slot { ports: none, position })
   wanted = ports else return first
-  if wanted.size() == 1 { first = earlier(first, @singles.get(wanted.first)) }
+  if wanted.size() == 1 { first = earlier(first, @single(wanted.first)) }
   for (range, position) in @ranges {
-    if range.contains(wanted) { first = earlier(first, position) }
+    if range.contains(wanted) { first = earlier(first, Slot { ports: range, position }) }
   }
 
   first
 }
 
-// Returns the lower of two positions, or the one that there is.
-pub fn earlier(a: Size?, b: Size?) -> Size? {
-  if (a, b) is (some(x), some(y)) { min(x, y) } else { a else b }
+// Returns the slot that was added first, or the one that there is.
+pub fn earlier(a: Slot?, b: Slot?) -> Slot? {
+  (some(x), some(y)) = (a, b) else return a else b
+  if x.position <= y.position { x } else { y }
 }
 
 fn PortMap.single(self, port: Port) -> Slot? {

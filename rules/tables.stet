@@ -97,18 +97,40 @@ pub fn PatternTable.add(edit self, pattern: Str, take outcome: Outcome) fails Pa
   }
 
   parsed = Pattern.parse(pattern)
-  if find_ports(@names, @networks, parsed)?.find_clash(parsed.ports) is some(clash) {
-    if clash.ports == parsed.ports { fail PatternError { pattern, problem: :duplicate } }
-    fail PatternError { pattern, problem: :overlap(@entries[clash.position].pattern) }
+  if @find_conflict(parsed) is some(at) {
+    other = @entries[at].pattern
+    fail PatternError {
+      pattern,
+      problem: if other == parsed { :duplicate } else { :overlap(other) },
+    }
   }
 
-  slot = Slot { ports: parsed.ports, position: @entries.size }
-  match parsed.hosts {
+  @insert(parsed, outcome)
+}
+
+// Finds the first entry that can't be in a table beside this pattern.
+fn PatternTable.find_conflict(self, pattern: Pattern) -> Size? {
+  claim match result {
+    some(at) => at < @entries.size and conflicts(@entries[at].pattern, pattern)
+    none => every entry in @entries { not conflicts(entry.pattern, pattern) }
+  }
+
+  find_ports(@names, @networks, pattern)?.find_clash(pattern.ports)?.position
+}
+
+fn PatternTable.insert(edit self, take pattern: Pattern, take outcome: Outcome) {
+  proved require every entry in @entries { not conflicts(entry.pattern, pattern) }
+
+  claim @covers_www == old @covers_www
+  claim identical(@entries, old @entries + [Entry { pattern: old pattern, outcome: old outcome }])
+
+  slot = Slot { ports: pattern.ports, position: @entries.size }
+  match pattern.hosts {
     :names(rule) => @names.get_or_insert(rule, PortMap.new()).add(slot)
     :network(network) => @networks.get_or_insert(network, PortMap.new()).add(slot)
   }
 
-  @entries.push(Entry { pattern: parsed, outcome })
+  @entries.push(Entry { pattern, outcome })
 }
 
 // Finds the slots of the patterns that have the same host part as this one.

@@ -2,7 +2,7 @@
 import addr { Addr, Net, shares_prefix }
 import ./destinations/destinations { Destination, Target }
 import ./destinations/ports { Port, allows }
-import ./names/domains { is_within, is_www_name, parent, parent_skips_nothing }
+import ./names/domains { is_within, is_www_name, parent }
 import ./names/hosts { Host }
 import ./names/idna { ends_with_dot, is_dot }
 import ./rules/hidden { hides }
@@ -217,11 +217,6 @@ pub proof fn covering_is_hiding(
   // The ends of the wildcard's range settle it, or having no port does.
   prove allows(exception.ports, wildcard.ports?.first)
     and allows(exception.ports, wildcard.ports?.last)
-  prove matches(exception, :name(a), wildcard.ports?.first, covers_www)
-  prove matches(exception, :name(b), wildcard.ports?.first, covers_www)
-
-  parent_skips_nothing(a.text, a.text)
-  parent_skips_nothing(b.text, b.text)
 }
 
 // If a pattern gets no warning, any two hosts that it matches share an owner.
@@ -287,6 +282,7 @@ pub proof fn no_warning_means_local(
       wider_network_has_address(local, network, a)
       wider_network_has_address(local, network, b)
     } else {
+      // The network is one address.
       prove a == network.first and b == network.first
     }
   }

@@ -187,14 +187,13 @@ pub proof fn pattern_keeps_its_port(front: Str, digits: Str, text: Str, address:
       and is_one_address(network)
   }
 
-  prove text.find_last(':') == front.size
   prove text.cut_last(':').0 == front and text.cut_last(':').1 == digits
   prove not front.has('/')
   prove front.cut('/').0 == front and front.cut('/').1 is none
-  prove not digits.has('-')
   prove parse_range(digits) == PortRange { first: port, last: port }
 
   if is_bare_ipv6(front) {
+    // Without brackets, it's refused.
     prove is_bare_ipv6_with_ports(text)
   } else {
     prove cut_port(text).0 == front and cut_port(text).1 == digits

@@ -41,11 +41,11 @@ demo/main.stet is a whole program. Build it with `stet build demo/main.stet -o t
 | `policy.lookup(destination)` | Returns the closest `pattern` that matches and its `outcome`, or none. A pattern has `hosts`, which is `:names(rule)` or `:network(network)`, and any `ports`. |
 | `policy.closest(host)` | Does the same for a plain host, which is a destination with no port. |
 | `policy.warnings(suffixes)` | Lists the patterns that span many owners, in the table's order. Call it once the table is built. |
-| `policy.hidden_wildcards()` | Lists each `wildcard` that can never win, with the `exception` that hides it, in the table's order. Call it once the table is built. |
+| `policy.hidden_wildcards()` | Lists each `wildcard` that a single `exception` keeps from ever winning, in the table's order. Call it once the table is built. |
 
 Once a host has been allowed, connect to `host.text` and not to the spelling that you were given, since other libraries may convert a Unicode name differently.
 
-A host, a destination, a suffix rule or a pattern is refused if a label of its normal form begins with `xn--` and ends with a hyphen, as `xn--` itself does. Such a label is a disguise: a program that decodes `xn--example-.com` gets `example.com`. So is a label that begins with `xn---` and has no later hyphen, which is refused too: common decoders read `xn---e1afmkfd` as they do `xn--e1afmkfd`. Those are the only checks on `xn--` labels. The others are taken as they're written, and aren't decoded, so an accepted name may not be a valid international one. Some Unicode names that browsers refuse are accepted too, such as `a⿰b.com`, or one that begins with an accent.
+A host, a destination, a suffix rule or a pattern is refused if a label of its normal form begins with `xn--` and ends with a hyphen, as `xn--` itself does. Such a label is a disguise: a program that decodes `xn--example-.com` gets `example.com`. A label that begins with `xn---` and has no later hyphen is refused too, since common decoders read `xn---e1afmkfd` as they do `xn--e1afmkfd`. Those are the only checks on `xn--` labels. The others are taken as they're written, and aren't decoded, so an accepted name may not be a valid international one. Some Unicode names that browsers refuse are accepted too, such as `a⿰b.com`, or one that begins with an accent.
 
 ## In a proxy
 ```stet

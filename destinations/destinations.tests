@@ -57,6 +57,10 @@ test "IPv6 that could end in a port needs brackets" {
   expect Destination.parse("http://{spelling}/") fails :missing_brackets
 }
 
+test "IPv6 with a range or a prefix length is a bad address, which brackets wouldn't mend" {
+  expect Destination.parse(each("::1:80-90", "2001:db8::/32:443", "::1:90-80")) fails :bad_address
+}
+
 test "other IPv6 is one address with no port" {
   bare = each(
     "::1",

@@ -105,6 +105,26 @@ test "what isn't an address or a network has to be a rule" {
   expect problem_with("https://a.com") == :url
 }
 
+test "a pattern that could be told several things gets one reason" {
+  (spelling, problem) = each(
+    ("*.10.0.x.1", PatternProblem.address_range),
+    ("1.2.3.0x1", PatternProblem.address_range),
+    ("10.0.x.1。", PatternProblem.address_range),
+    ("10.0.x.1:0", PatternProblem.address_range),
+    ("10.0.x.1/24", PatternProblem.bad_address),
+    ("１０.0.x.1", PatternProblem.bad_address),
+    ("a.com:80:443", PatternProblem.bad_address),
+    ("::1:90-80", PatternProblem.bad_address),
+    ("!10.0.0.256", PatternProblem.bad_name(:ip_address)),
+    ("192.168.1.x/24", PatternProblem.bad_name(:bad_character('/'))),
+    ("192.168.1.*", PatternProblem.bad_name(:bad_character('*'))),
+    ("*a:80:443", PatternProblem.bad_name(:bad_character('*'))),
+    ("10..x.1", PatternProblem.bad_name(:empty_label)),
+  )
+
+  expect Pattern.parse(spelling) fails e and e.problem == problem
+}
+
 fn message_for(spelling: Str) -> Text {
   normal_form(spelling) catch e { "{e}" }
 }

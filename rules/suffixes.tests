@@ -153,6 +153,10 @@ test "a list of just a star shares only the top-level names" {
   expect SuffixList.parse("*").registrable(Host.parse("a.co.uk")) == "co.uk"
 }
 
+test "an error page of one word passes for a list" {
+  expect SuffixList.parse("Forbidden").same_owner(Host.parse("a.co.uk"), Host.parse("b.co.uk"))
+}
+
 test "a name is split into its parts" {
   list = SuffixList.parse("co.uk")
   deep = Host.parse("a.b.example.co.uk")

@@ -48,6 +48,28 @@ test "ports make no difference, and networks get their warnings in the table's o
   ]
 }
 
+test "each kind of warning has its own message and shared domain" {
+  patterns = "8.8.8.0/24 github.io * a.com *.github.io:443 10.0.0.0/8"
+  var policy = PatternTable<()>.new(covers_www: true)
+  for pattern in patterns.words() { policy.add(pattern, ()) }
+  found = policy.warnings(SuffixList.parse("github.io"))
+  expect found.map(warning => "{warning}") == [
+    "8.8.8.0/24 may span many owners",
+    "github.io also matches www.github.io, which may have another owner",
+    "* spans every owner",
+    "*.github.io:443 spans many owners, who have names under github.io",
+  ]
+
+  expect found.map(warning => warning.shared_domain) == [none, "github.io", "", "github.io"]
+}
+
+test "a wildcard that's hidden gets its warning all the same" {
+  expect warnings_for("!io *.github.io", "github.io") == [
+    "!io spans many owners, who have names under io",
+    "*.github.io spans many owners, who have names under github.io",
+  ]
+}
+
 test "a local network gets none, but its neighbor and the two together do" {
   (local, neighbor, both) = each(
     ("10.0.0.0/8", "11.0.0.0/8", "10.0.0.0/7"),

@@ -10,6 +10,7 @@ import ./destinations/destinations
 import ./destinations/ports
 import ./names/hosts
 import ./rules/hidden
+import ./rules/pattern_errors
 import ./rules/patterns
 import ./rules/rules
 import ./rules/suffixes
@@ -34,7 +35,7 @@ pub type PatternTable<Outcome: Owned> = tables.PatternTable<Outcome>
 pub type Entry<Outcome: Owned> = tables.Entry<Outcome>
 pub type Pattern = patterns.Pattern
 pub type HostPart = patterns.HostPart
-pub type PatternError = patterns.PatternError
-pub type PatternProblem = patterns.PatternProblem
+pub type PatternError = pattern_errors.PatternError
+pub type PatternProblem = pattern_errors.PatternProblem
 pub type Warning = warnings.Warning
 pub type HiddenWildcard = hidden.HiddenWildcard

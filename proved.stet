@@ -6,7 +6,8 @@ import ./names/domains { is_within, is_www_name, parent }
 import ./names/hosts { Host }
 import ./names/idna { ends_with_dot, is_dot }
 import ./rules/hidden { hides }
-import ./rules/patterns { Pattern, has_rule, matches, matches_name }
+import ./rules/matching { has_rule, matches, matches_name }
+import ./rules/patterns { Pattern }
 import ./rules/rules { Kind, Rule, mark_size }
 import ./rules/suffixes { SuffixList, read_line, split_lines }
 import ./rules/tables { PatternTable }

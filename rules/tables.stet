@@ -9,8 +9,10 @@ import ../destinations/ports { Port }
 import ../names/domains { is_within, parent, parent_skips_nothing }
 import ../names/hosts { Host }
 import ./hidden { HiddenWildcard, hides }
+import ./matching { conflicts, has_rule, is_closer, matches }
 import ./network_map { NetworkMap }
-import ./patterns { Pattern, PatternError, conflicts, has_rule, is_closer, matches }
+import ./pattern_errors { PatternError }
+import ./patterns { Pattern }
 import ./port_map { PortMap, Slot, earlier }
 import ./rules { Kind, RuleMap }
 import ./suffixes { SuffixList }

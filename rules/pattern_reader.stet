@@ -1,0 +1,98 @@
+// Reads a pattern from text.
+
+part of patterns
+
+// Reads a rule, an address or a network, and then any port or range of ports.
+pub fn Pattern.parse(spelling: Str) -> Pattern fails PatternError {
+  // Its name is read as a rule's is, so the laws on how a rule is spelled hold for patterns too.
+  claim if succeeds and result.hosts is :names(rule) { rule == Rule.parse(cut_port(spelling).0) }
+  claim if not spelling.has(':') and not spelling.has('/') and Rule.parse(spelling) returns rule {
+    if spells_addresses(rule.domain) {
+      fails error and error.problem == :address_range
+    } else {
+      succeeds and result.hosts == :names(rule) and result.ports is none
+    }
+  }
+
+  proof no_rule_is_an_address(spelling)
+  parse_parts(spelling) catch problem { fail PatternError { pattern: spelling, problem } }
+}
+
+fn parse_parts(spelling: Str) -> Pattern fails PatternProblem {
+  if spelling.contains("://") { fail :url }
+  if is_bare_ipv6_with_ports(spelling) { fail :port_needs_brackets }
+  (front, back) = cut_port(spelling)
+  hosts = parse_host_part(front)
+  range = back else return Pattern { hosts, ports: none }
+  Pattern { hosts, ports: parse_range(range) }
+}
+
+// Whether a port or a range follows an IPv6 address or network that has no brackets.
+fn is_bare_ipv6_with_ports(spelling: Str) -> Bool {
+  (front, back) = spelling.cut_last(':')
+  range = back else return false
+  _ = parse_range(range) catch _ { return false }
+  is_bare_ipv6(front.cut('/').0)
+}
+
+fn parse_host_part(spelling: Str) -> HostPart fails PatternProblem {
+  (front, back) = spelling.cut('/')
+  if parse_address(front) is some(first) { return :network(parse_network(first, back)) }
+  rule = Rule.parse(spelling) catch e { fail explain_bad_rule(spelling, e) }
+  if is_address_range(rule.domain) { fail :address_range }
+  :names(rule)
+}
+
+// Text that was meant for addresses isn't told that it's a bad name.
+fn explain_bad_rule(spelling: Str, error: HostError) -> PatternProblem {
+  // A range such as 10.0.x.1 ends in a number, so it was never read as a name.
+  name = trim_final_dot(spelling).trim_prefix("*.").trim_prefix("!").lower_ascii()
+  if error == :ip_address and is_address_range(name) and (name.has('-') or name.has('x')) {
+    return :address_range
+  }
+
+  // Only a name can follow a mark.
+  if spelling.get(0) is some('*' | '!') { return :bad_name(error) }
+  _ = parse_target(spelling.cut('/').0) catch e {
+    if e == :bad_address { return :bad_address }
+  }
+
+  :bad_name(error)
+}
+
+// 192.168.1.10-20 and 10.x.x.x are valid names, but as patterns they'd match no address.
+fn is_address_range(name: Str) -> Bool {
+  claim result == spells_addresses(name)
+
+  name.get(0) is some('0'..='9')
+    and name.bytes.all(byte => byte is '0'..='9' | '-' | 'x' | '.')
+    and name.split('.').count() == 4
+}
+
+fn parse_network(first: Addr, prefix_length: Str?) -> Net fails PatternProblem {
+  claim if succeeds { is_normal(result) and result.first == first.unmapped() }
+
+  length = match prefix_length {
+    some(digits) => parse_decimal(digits) else fail :bad_prefix_length
+    none => bit_count(first)
+  }
+
+  written = Net.new(first, length) else fail :bad_prefix_length
+  if written.first != first { fail :bits_after_prefix }
+  unmapped_network(written)
+}
+
+fn parse_range(spelling: Str) -> PortRange fails PatternProblem {
+  spec ends = spelling.cut('-')
+
+  claim every range: PortRange {
+    (succeeds and result == range)
+      == (spells_number(ends.0, range.first) and spells_number(ends.1 else ends.0, range.last))
+  }
+
+  (front, back) = spelling.cut('-')
+  first = parse_port(front) else fail :bad_port
+  last = parse_port(back else front) else fail :bad_port
+  if first > last { fail :backward_range }
+  PortRange { first, last }
+}

@@ -13,10 +13,6 @@ pub fn parse_address(spelling: Str) -> Addr? {
   addr.parse(try inside.strip_suffix("]"))
 }
 
-pub fn is_bare_ipv6(spelling: Str) -> Bool {
-  spelling.has(':') and addr.parse(spelling) is not none
-}
-
 // IPv6 always gets brackets, so that a port can follow it.
 pub fn address_text(address: Addr) -> Text {
   match address {

@@ -5,7 +5,8 @@ must only panic explicitly
 import addr { Addr }
 import ../names/hosts { Host, HostError }
 import ../names/idna { trim_final_dot }
-import ./addresses { address_text, is_bare_ipv6, parse_address }
+import ./addresses { address_text, parse_address }
+import ./brackets { destination_needs_brackets }
 import ./ports { Port, cut_port, parse_port, spells_number }
 
 part round_trip
@@ -103,17 +104,11 @@ fn parse_url(scheme: Scheme, rest: Str) -> Destination fails DestinationError {
 }
 
 fn parse_authority(spelling: Str) -> Destination fails DestinationError {
-  if is_bare_ipv6_with_port(spelling) { fail :port_needs_brackets }
+  if destination_needs_brackets(spelling) { fail :port_needs_brackets }
   (front, back) = cut_port(spelling)
   target = parse_target(front)
   digits = back else return Destination { target, port: none }
   Destination { target, port: parse_port(digits) else fail :bad_port }
-}
-
-// Such text can't settle what was meant: ::1:80 could be [::1]:80 or [::1:80].
-fn is_bare_ipv6_with_port(spelling: Str) -> Bool {
-  (front, back) = spelling.cut_last(':')
-  back is some(digits) and is_bare_ipv6(front) and parse_port(digits) is not none
 }
 
 pub fn parse_target(spelling: Str) -> Target fails DestinationError {

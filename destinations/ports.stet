@@ -42,6 +42,24 @@ pub fn parse_port(digits: Str) -> Port? {
   Port.of(try parse_decimal(digits))
 }
 
+pub type RangeError = bad_port | backward
+
+// Reads one port, or two with a hyphen between them.
+pub fn parse_range(spelling: Str) -> PortRange fails RangeError {
+  spec ends = spelling.cut('-')
+
+  claim every range: PortRange {
+    (succeeds and result == range)
+      == (spells_number(ends.0, range.first) and spells_number(ends.1 else ends.0, range.last))
+  }
+
+  (front, back) = spelling.cut('-')
+  first = parse_port(front) else fail :bad_port
+  last = parse_port(back else front) else fail :bad_port
+  if first > last { fail :backward }
+  PortRange { first, last }
+}
+
 // Reads a number in ASCII digits. It refuses leading zeros, which some programs take for octal.
 pub fn parse_decimal(digits: Str) -> Int? {
   if digits.size > 1 and digits[0] == '0' { return none }

@@ -28,7 +28,6 @@ pub PatternError is Shown {
       :overlap(other) => return "the pattern {@pattern} partly overlaps {other}"
       :bad_name(error) => "{error}"
       :url => "a pattern can't be a URL"
-      :bad_port => "a port is a number from 1 to 65535, without leading zeros"
       :port_needs_brackets =>
         "IPv6 that could end in a port needs brackets, as in [::1]:80, [::1:80] or [fc00::]/7:80"
       :backward_range => "the range of ports goes backward"
@@ -36,7 +35,10 @@ pub PatternError is Shown {
         "a prefix length is a number up to 32, or 128 for IPv6, without leading zeros"
       :bits_after_prefix => "the address has bits set after the prefix"
       :address_range => "for a range of addresses, write a network, such as 192.168.1.0/24"
+
+      // These are written as in a destination, so they get its reasons.
       :bad_address => "{DestinationError.bad_address}"
+      :bad_port => "{DestinationError.bad_port}"
     }
 
     "bad pattern {@pattern}: {reason}"

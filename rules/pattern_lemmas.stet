@@ -21,7 +21,7 @@ pub proof fn pattern_keeps_its_port(front: Str, digits: Str, text: Str, address:
 
   if is_bare_ipv6(front) {
     // Without brackets, it's refused.
-    prove is_bare_ipv6_with_ports(text)
+    prove pattern_needs_brackets(text)
   } else {
     prove cut_port(text).0 == front and cut_port(text).1 == digits
     prove if parse_network(address, none) returns network { is_one_address(network) }

@@ -20,19 +20,18 @@ pub fn Pattern.parse(spelling: Str) -> Pattern fails PatternError {
 
 fn parse_parts(spelling: Str) -> Pattern fails PatternProblem {
   if spelling.contains("://") { fail :url }
-  if is_bare_ipv6_with_ports(spelling) { fail :port_needs_brackets }
+  if pattern_needs_brackets(spelling) { fail :port_needs_brackets }
   (front, back) = cut_port(spelling)
   hosts = parse_host_part(front)
   range = back else return Pattern { hosts, ports: none }
-  Pattern { hosts, ports: parse_range(range) }
-}
+  ports = parse_range(range) catch e {
+    fail match e {
+      :bad_port => :bad_port
+      :backward => :backward_range
+    }
+  }
 
-// Whether a port or a range follows an IPv6 address or network that has no brackets.
-fn is_bare_ipv6_with_ports(spelling: Str) -> Bool {
-  (front, back) = spelling.cut_last(':')
-  range = back else return false
-  _ = parse_range(range) catch _ { return false }
-  is_bare_ipv6(front.cut('/').0)
+  Pattern { hosts, ports }
 }
 
 fn parse_host_part(spelling: Str) -> HostPart fails PatternProblem {
@@ -80,19 +79,4 @@ fn parse_network(first: Addr, prefix_length: Str?) -> Net fails PatternProblem {
   written = Net.new(first, length) else fail :bad_prefix_length
   if written.first != first { fail :bits_after_prefix }
   unmapped_network(written)
-}
-
-fn parse_range(spelling: Str) -> PortRange fails PatternProblem {
-  spec ends = spelling.cut('-')
-
-  claim every range: PortRange {
-    (succeeds and result == range)
-      == (spells_number(ends.0, range.first) and spells_number(ends.1 else ends.0, range.last))
-  }
-
-  (front, back) = spelling.cut('-')
-  first = parse_port(front) else fail :bad_port
-  last = parse_port(back else front) else fail :bad_port
-  if first > last { fail :backward_range }
-  PortRange { first, last }
 }

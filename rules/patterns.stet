@@ -3,12 +3,15 @@
 must only panic explicitly
 
 import addr { Addr, Net }
-import ../destinations/addresses { is_bare_ipv6, parse_address }
+import ../destinations/addresses { parse_address }
+import ../destinations/brackets { is_bare_ipv6, pattern_needs_brackets }
 import ../destinations/destinations { parse_target }
 import ../destinations/networks {
   bit_count, is_normal, is_one_address, network_text, unmapped_network,
 }
-import ../destinations/ports { Port, PortRange, cut_port, parse_decimal, parse_port, spells_number }
+import ../destinations/ports {
+  Port, PortRange, cut_port, parse_decimal, parse_range, spells_number,
+}
 import ../names/hosts { Host, HostError }
 import ../names/idna { trim_final_dot }
 import ./pattern_errors { PatternError, PatternProblem }

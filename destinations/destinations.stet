@@ -111,7 +111,7 @@ fn parse_authority(spelling: Str) -> Destination fails DestinationError {
   Destination { target, port: parse_port(digits) else fail :bad_port }
 }
 
-pub fn parse_target(spelling: Str) -> Target fails DestinationError {
+fn parse_target(spelling: Str) -> Target fails DestinationError {
   if parse_address(spelling)?.unmapped() is some(address) {
     if address is :v4(0) | :v6(0, 0) { fail :unspecified_address }
     return :address(address)
@@ -121,4 +121,14 @@ pub fn parse_target(spelling: Str) -> Target fails DestinationError {
   :name(Host.parse(spelling) catch e {
     fail if e == :ip_address { :bad_address } else { :bad_name(e) }
   })
+}
+
+// Whether text was meant as an address, be it a good one or not: it has a colon, or it ends in a
+// number, as 127.1 does.
+pub fn resembles_address(spelling: Str) -> Bool {
+  claim if parse_address(spelling) is none { result == (parse_target(spelling) fails :bad_address) }
+
+  if spelling.has(':') { return true }
+  _ = Host.parse(spelling) catch e { return e == :ip_address }
+  false
 }

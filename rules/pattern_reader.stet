@@ -1,4 +1,14 @@
-// Reads a pattern from text.
+// Reads a pattern from text. A bad one gets the first of these reasons that applies:
+//
+//     url                   https://a.com
+//     port_needs_brackets   ::1:80
+//     bad_prefix_length     10.0.0.0/33
+//     bits_after_prefix     10.1.2.3/8
+//     address_range         10.x.x.x, *.10.0.x.1
+//     bad_address           10.0.0.256, 10.0.x.1/24, a.com:80:443
+//     bad_name              a..com, !10.0.0.256, 10.x.x.x/8
+//     bad_port              a.com:0
+//     backward_range        a.com:90-80
 
 part of patterns
 
@@ -37,30 +47,33 @@ fn parse_parts(spelling: Str) -> Pattern fails PatternProblem {
 fn parse_host_part(spelling: Str) -> HostPart fails PatternProblem {
   (front, back) = spelling.cut('/')
   if parse_address(front) is some(first) { return :network(parse_network(first, back)) }
-  rule = Rule.parse(spelling) catch e { fail explain_bad_rule(spelling, e) }
+  rule = Rule.parse(spelling) catch e { fail reason_for_bad_rule(spelling, e) }
   if is_address_range(rule.domain) { fail :address_range }
   :names(rule)
 }
 
 // Text that was meant for addresses isn't told that it's a bad name.
-fn explain_bad_rule(spelling: Str, error: HostError) -> PatternProblem {
-  // A range such as 10.0.x.1 ends in a number, so it was never read as a name.
-  name = trim_final_dot(spelling).trim_prefix("*.").trim_prefix("!").lower_ascii()
-  if error == :ip_address and is_address_range(name) and (name.has('-') or name.has('x')) {
-    return :address_range
-  }
+fn reason_for_bad_rule(spelling: Str, error: HostError) -> PatternProblem {
+  if error == :ip_address and is_range_ending_in_number(spelling) { return :address_range }
 
-  // Only a name can follow a mark.
-  if spelling.get(0) is some('*' | '!') { return :bad_name(error) }
-  _ = parse_target(spelling.cut('/').0) catch e {
-    if e == :bad_address { return :bad_address }
-  }
-
+  // Only a name can follow a star or a "!", even one that's misplaced.
+  is_marked = spelling.get(0) is some('*' | '!')
+  if not is_marked and resembles_address(spelling.cut('/').0) { return :bad_address }
   :bad_name(error)
 }
 
-// 192.168.1.10-20 and 10.x.x.x are valid names, but as patterns they'd match no address.
+// No rule ends in a number, so a range such as 10.0.x.1 has to be found in the text.
+fn is_range_ending_in_number(spelling: Str) -> Bool {
+  normalize_ascii(cut_mark(spelling).1) is some(name) and is_address_range(name)
+}
+
+// Whether a name in normal form stands for several addresses, as 192.168.1.10-20 and 10.x.x.x do.
+// Four plain numbers, such as 10.0.0.256, are meant as just one.
 fn is_address_range(name: Str) -> Bool {
+  compute_spells_addresses(name) and (name.has('-') or name.has('x'))
+}
+
+fn compute_spells_addresses(name: Str) -> Bool {
   claim result == spells_addresses(name)
 
   name.get(0) is some('0'..='9')

@@ -5,17 +5,17 @@ must only panic explicitly
 import addr { Addr, Net }
 import ../destinations/addresses { parse_address }
 import ../destinations/brackets { is_bare_ipv6, pattern_needs_brackets }
-import ../destinations/destinations { parse_target }
+import ../destinations/destinations { resembles_address }
 import ../destinations/networks {
   bit_count, is_normal, is_one_address, network_text, unmapped_network,
 }
 import ../destinations/ports {
   Port, PortRange, cut_port, parse_decimal, parse_range, spells_number,
 }
-import ../names/hosts { Host, HostError }
+import ../names/hosts { Host, HostError, normalize_ascii }
 import ../names/idna { trim_final_dot }
 import ./pattern_errors { PatternError, PatternProblem }
-import ./rules { Rule }
+import ./rules { Rule, cut_mark }
 
 part pattern_reader, pattern_lemmas
 

@@ -42,15 +42,15 @@ pub fn Rule.parse(spelling: Str) -> Rule fails HostError {
 
   if trim_final_dot(spelling) == "*" { return Rule { kind: :wildcard, domain: "" } }
 
-  (kind, name) = if spelling.strip_prefix("*.") is some(rest) {
-    (Kind.wildcard, rest)
-  } else if spelling.strip_prefix("!") is some(rest) {
-    (Kind.exception, rest)
-  } else {
-    (Kind.exact, spelling)
-  }
-
+  (kind, name) = cut_mark(spelling)
   Rule { kind, domain: Host.parse(name).text }
+}
+
+// Returns the kind that a rule's "*." or "!" gives it, and the name as it's written after that.
+pub fn cut_mark(spelling: Str) -> (Kind, Str) {
+  if spelling.strip_prefix("*.") is some(name) { return (:wildcard, name) }
+  if spelling.strip_prefix("!") is some(name) { return (:exception, name) }
+  (:exact, spelling)
 }
 
 // What's written in front of a rule's name.

@@ -6,12 +6,12 @@ import ./names/domains { is_within, is_www_name, parent }
 import ./names/hosts { Host }
 import ./names/idna { ends_with_dot, is_dot }
 import ./rules/hidden { hides }
-import ./rules/matching { has_rule, matches, matches_name }
+import ./rules/matching { has_rule, matches }
 import ./rules/patterns { Pattern }
 import ./rules/rules { Kind, Rule, mark_size }
 import ./rules/suffixes { SuffixList, read_line, split_lines }
 import ./rules/tables { PatternTable }
-import ./rules/warnings { Warning, is_justified, is_narrow, is_narrow_rule, local_networks }
+import ./rules/warnings { Warning, has_nothing_shared, is_justified, is_narrow, local_networks }
 
 // Whoever registers a name under a shared suffix shares an owner with no host outside that name.
 pub proof fn neighbors_are_strangers(
@@ -241,19 +241,17 @@ pub proof fn no_warning_means_one_owner(
   if is_narrow(pattern, list, patterns.covers_www)
       and pattern.hosts is :names(rule)
       and rule.kind != :exact {
-    narrow_pattern_has_one_owner(rule, list, a)
-    narrow_pattern_has_one_owner(rule, list, b)
+    unshared_domain_has_one_owner(rule.domain, list, a)
+    unshared_domain_has_one_owner(rule.domain, list, b)
   }
 }
 
-// No rule lies inside a narrow pattern, so each of its hosts has the owner of the pattern's domain.
-proof fn narrow_pattern_has_one_owner(pattern: Rule, list: SuffixList, host: Host) {
-  require is_narrow_rule(pattern, list, false)
-    and pattern.kind != :exact
-    and matches_name(pattern, host, false)
+// No rule lies inside such a domain, so each of its hosts has the domain's owner.
+proof fn unshared_domain_has_one_owner(domain: Text, list: SuffixList, host: Host) {
+  require has_nothing_shared(domain, list) and is_within(host.text, domain)
 
-  claim is_within(pattern.domain, list.suffix(host)) and list.suffix(host) != pattern.domain
-  claim list.registrable(host) is some(name) and is_within(pattern.domain, name)
+  claim is_within(domain, list.suffix(host)) and list.suffix(host) != domain
+  claim list.registrable(host) is some(name) and is_within(domain, name)
 }
 
 // If a pattern gets no warning, it matches just one address, or only ones that are local.

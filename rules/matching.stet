@@ -17,7 +17,7 @@ pub spec fn matches(pattern: Pattern, target: Target, port: Port?, covers_www: B
   }
 }
 
-pub spec fn matches_name(rule: Rule, host: Host, covers_www: Bool) -> Bool {
+spec fn matches_name(rule: Rule, host: Host, covers_www: Bool) -> Bool {
   match rule.kind {
     :exact => host.text == rule.domain or (covers_www and is_www_name(host.text, rule.domain))
     :wildcard => is_within(host.text, rule.domain) and host.text != rule.domain

@@ -6,22 +6,36 @@ import addr { Net }
 import ../destinations/networks { is_one_address }
 import ../names/domains { is_within, is_www_name, parent, parent_skips_nothing }
 import ./patterns { Pattern }
-import ./rules { Rule }
 import ./suffixes { SuffixList }
 
-// `shared_domain` is one domain inside the pattern under which unrelated owners have names. For the
-// pattern "*" it's the root, which is empty, and for a network it's none.
+// `shared_domain` is a domain under which unrelated owners have names. It depends on the pattern:
+//
+//     8.8.8.0/24    none
+//     *             the root, which is empty
+//     github.io     that name or its www name, in a table that covers www names
+//     *.github.io   one domain inside the pattern, as for !github.io
 pub data Warning { pattern: Pattern, shared_domain: Text? }
+
+type WarningKind = wide_network | every_owner | www_name(Str) | shared_suffix(Str)
+
+// The kind isn't a field, since callers build a Warning from its two fields, and take it apart.
+fn kind_of(warning: Warning) -> WarningKind {
+  match (warning.pattern.hosts, warning.shared_domain) {
+    (_, none) => :wide_network
+    (_, some("")) => :every_owner
+    (:names(rule), _) if rule.kind == :exact => :www_name(rule.domain)
+    (_, some(domain)) => :shared_suffix(domain)
+  }
+}
 
 pub Warning is Shown {
   fn text(self) -> Text {
-    domain = @shared_domain else return "{@pattern} may span many owners"
-    if domain == "" { return "{@pattern} spans every owner" }
-    if @pattern.hosts is :names(rule) and rule.kind == :exact {
-      return "{@pattern} also matches www.{rule.domain}, which may have another owner"
+    match kind_of(self) {
+      :wide_network => "{@pattern} may span many owners"
+      :every_owner => "{@pattern} spans every owner"
+      :www_name(site) => "{@pattern} also matches www.{site}, which may have another owner"
+      :shared_suffix(domain) => "{@pattern} spans many owners, who have names under {domain}"
     }
-
-    "{@pattern} spans many owners, who have names under {domain}"
   }
 }
 
@@ -34,14 +48,6 @@ pub const local_networks: List<Net> = [
 pub fn find_warnings(patterns: [Pattern], list: SuffixList, covers_www: Bool) -> List<Warning> {
   claim result.map(warning => warning.pattern)
     == patterns.filter(pattern => not is_narrow(pattern, list, covers_www))
-
-  claim every pattern in patterns {
-    is_narrow(pattern, list, covers_www) or any warning in result { warning.pattern == pattern }
-  }
-
-  claim every warning in result {
-    patterns.has(warning.pattern) and not is_narrow(warning.pattern, list, covers_www)
-  }
 
   claim every warning in result { is_justified(warning, list, covers_www) }
 
@@ -68,26 +74,27 @@ fn warning_for(
   covers_www: Bool,
 ) -> Warning? {
   match pattern.hosts {
-    :names(rule) => {
-      if rule.kind == :exact {
-        if not covers_www { return none }
-        return Warning { pattern, shared_domain: try shared_domain_at_www(rule.domain, list) }
-      }
-
-      if rule.domain == "" or list.is_suffix(rule.domain) {
-        return Warning { pattern, shared_domain: rule.domain }
-      }
-
-      Warning { pattern, shared_domain: try shared_inside.get(rule.domain) }
+    :names(rule) if rule.kind != :exact => Warning {
+      pattern,
+      shared_domain: try shared_domain_in(rule.domain, list, shared_inside),
     }
-    :network(network) => {
-      if is_one_address(network) or local_networks.any(local => local.contains_net(network)) {
-        return none
-      }
-
-      Warning { pattern, shared_domain: none }
+    :names(rule) if covers_www => Warning {
+      pattern,
+      shared_domain: try shared_domain_at_www(rule.domain, list),
     }
+    :network(network) if is_wide(network) => Warning { pattern, shared_domain: none }
+    else => none
   }
+}
+
+fn is_wide(network: Net) -> Bool {
+  not is_one_address(network) and not local_networks.any(local => local.contains_net(network))
+}
+
+// Returns the domain itself if owners have names under it, or else one inside it that they do.
+fn shared_domain_in(domain: Str, list: SuffixList, shared_inside: Map<Str, Str>) -> Text? {
+  if domain == "" or list.is_suffix(domain) { return domain }
+  try shared_inside.get(domain)
 }
 
 // If a site and its www name don't share an owner, returns the one of them that owners have names
@@ -143,25 +150,25 @@ fn index_by_ancestor(names: [Text], sizes: Set<Int>) -> Map<Str, Str> {
 // Whether a pattern needs no warning. Its ports make no difference.
 pub spec fn is_narrow(pattern: Pattern, list: SuffixList, covers_www: Bool) -> Bool {
   match pattern.hosts {
-    :names(rule) => is_narrow_rule(rule, list, covers_www)
+    :names(rule) if rule.kind == :exact => not covers_www or owns_www_name(rule.domain, list)
+    :names(rule) => has_nothing_shared(rule.domain, list)
     :network(network) => network.prefix_length == (if network.first is :v4(_) { 32 } else { 128 })
       or any local in local_networks { local.contains_net(network) }
   }
 }
 
-// An exact rule needs none if it matches one name, or if its www name belongs to the site's owner.
-// Any other needs none if its domain isn't shared and has nothing shared inside it.
-pub spec fn is_narrow_rule(rule: Rule, list: SuffixList, covers_www: Bool) -> Bool {
-  if rule.kind == :exact {
-    return not covers_www
-      or (not list.is_shared(rule.domain) and every www: Text {
-        if is_www_name(www, rule.domain) { not list.is_shared(www) and not list.is_excepted(www) }
-      })
+// Whether a site's www name belongs to the site's owner.
+spec fn owns_www_name(site: Str, list: SuffixList) -> Bool {
+  not list.is_shared(site) and every www: Text {
+    if is_www_name(www, site) { not list.is_shared(www) and not list.is_excepted(www) }
   }
+}
 
-  rule.domain != ""
-    and not list.is_shared(rule.domain)
-    and every shared in list.shared_domains { not is_within(shared, rule.domain) }
+// Whether a domain isn't shared, and has nothing shared inside it.
+pub spec fn has_nothing_shared(domain: Str, list: SuffixList) -> Bool {
+  domain != ""
+    and not list.is_shared(domain)
+    and every shared in list.shared_domains { not is_within(shared, domain) }
 }
 
 // Whether a warning's message is true: its rule covers a domain that unrelated owners share. A

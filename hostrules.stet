@@ -9,7 +9,6 @@ pub module
 import ./destinations/destinations
 import ./destinations/ports
 import ./names/hosts
-import ./rules/hidden
 import ./rules/pattern_errors
 import ./rules/patterns
 import ./rules/rules
@@ -38,4 +37,4 @@ pub type HostPart = patterns.HostPart
 pub type PatternError = pattern_errors.PatternError
 pub type PatternProblem = pattern_errors.PatternProblem
 pub type Warning = warnings.Warning
-pub type HiddenWildcard = hidden.HiddenWildcard
+pub type HiddenWildcard = tables.HiddenWildcard

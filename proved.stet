@@ -5,12 +5,11 @@ import ./destinations/ports { Port, allows }
 import ./names/domains { is_within, is_www_name, parent }
 import ./names/hosts { Host }
 import ./names/idna { ends_with_dot, is_dot }
-import ./rules/hidden { hides }
 import ./rules/matching { has_rule, matches }
 import ./rules/patterns { Pattern }
 import ./rules/rules { Kind, Rule, mark_size }
 import ./rules/suffixes { SuffixList, read_line, split_lines }
-import ./rules/tables { PatternTable }
+import ./rules/tables { PatternTable, hides }
 import ./rules/warnings { Warning, has_nothing_shared, is_justified, is_narrow, local_networks }
 
 // Whoever registers a name under a shared suffix shares an owner with no host outside that name.

@@ -84,7 +84,7 @@ pub fn PortMap.first_covering(self, ports: PortRange?) -> Slot? {
 }
 
 // Returns the slot that was added first, or the one that there is.
-pub fn earlier(a: Slot?, b: Slot?) -> Slot? {
+fn earlier(a: Slot?, b: Slot?) -> Slot? {
   (some(x), some(y)) = (a, b) else return a else b
   if x.position <= y.position { x } else { y }
 }

@@ -5,18 +5,19 @@ must only panic explicitly
 import addr { Addr, Net }
 import ../destinations/destinations { Destination, Target }
 import ../destinations/networks { bit_count }
-import ../destinations/ports { Port }
+import ../destinations/ports { Port, covers }
 import ../names/domains { is_within, parent, parent_skips_nothing }
 import ../names/hosts { Host }
-import ./hidden { HiddenWildcard, hides }
 import ./matching { conflicts, has_rule, is_closer, matches }
 import ./network_map { NetworkMap }
 import ./pattern_errors { PatternError }
 import ./patterns { Pattern }
-import ./port_map { PortMap, Slot, earlier }
+import ./port_map { PortMap, Slot }
 import ./rules { Kind, RuleMap }
 import ./suffixes { SuffixList }
 import ./warnings { Warning, find_warnings, is_justified, is_narrow }
+
+part hidden
 
 pub data Entry<Outcome: Owned> { pattern: Pattern, outcome: Outcome }
 
@@ -270,61 +271,6 @@ pub fn PatternTable.warnings(self, suffixes: SuffixList) -> List<Warning> {
   find_warnings(@entries.map(entry => entry.pattern), suffixes, @covers_www)
 }
 
-// Returns each wildcard that a single exception hides, in the table's order, with the first such
-// exception that was added.
-pub fn PatternTable.hidden_wildcards(self) -> List<HiddenWildcard> {
-  claim result.map(hidden => hidden.wildcard) == @entries
-    .map(entry => entry.pattern)
-    .filter(pattern => @entries.any(other => hides(other.pattern, pattern)))
-  claim every hidden in result {
-    any at, entry in @entries {
-      entry.pattern == hidden.exception and @is_first_to_hide(at, hidden.wildcard)
-    }
-  }
-
-  var found = List<HiddenWildcard>()
-  for entry in @entries {
-    if @find_hiding(entry.pattern) is some(at) {
-      found.push(HiddenWildcard { wildcard: entry.pattern, exception: @entries[at].pattern })
-    }
-  }
-
-  found
-}
-
-// If this is a wildcard, finds the first exception that's at or above its domain, and has its
-// ports.
-fn PatternTable.find_hiding(self, pattern: Pattern) -> Size? {
-  claim match result {
-    some(at) => @is_first_to_hide(at, pattern)
-    none => every entry in @entries { not hides(entry.pattern, pattern) }
-  }
-
-  :names(rule) = pattern.hosts else return none
-  if rule.kind != :wildcard { return none }
-
-  var rest: Str = rule.domain, first: Slot? = none
-  while rest != "" {
-    decreases rest.size
-    invariant is_within(rule.domain, rest)
-    invariant if first is some(slot) {
-      slot.position < @entries.size and hides(@entries[slot.position].pattern, pattern)
-    }
-
-    invariant every i, entry in @entries {
-      if hides(entry.pattern, pattern) and entry.pattern.hosts is :names(outer) {
-        outer.domain.size <= rest.size or (first is some(slot) and slot.position <= i)
-      }
-    }
-
-    proof parent_skips_nothing(rule.domain, rest)
-    first = earlier(first, @names.get(:exception, rest)?.first_covering(pattern.ports))
-    rest = parent(rest)
-  }
-
-  first?.position
-}
-
 // Whether the pattern at this position matches, and is closer than every other that does.
 pub spec fn PatternTable.is_closest(self, at: Int, target: Target, port: Port?) -> Bool {
   0 <= at < @entries.size
@@ -334,10 +280,4 @@ pub spec fn PatternTable.is_closest(self, at: Int, target: Target, port: Port?) 
         is_closer(@entries[at].pattern, entry.pattern)
       }
     }
-}
-
-pub spec fn PatternTable.is_first_to_hide(self, at: Int, wildcard: Pattern) -> Bool {
-  0 <= at < @entries.size
-    and hides(@entries[at].pattern, wildcard)
-    and every i in 0..at { not hides(@entries[i].pattern, wildcard) }
 }

@@ -10,7 +10,9 @@ import ./rules/patterns { Pattern }
 import ./rules/rules { Kind, Rule, mark_size }
 import ./rules/suffixes { SuffixList, read_line, split_lines }
 import ./rules/tables { PatternTable, hides }
-import ./rules/warnings { Warning, has_nothing_shared, is_justified, is_narrow, local_networks }
+import ./rules/warnings {
+  Warning, has_nothing_shared, is_justified, needs_no_warning, local_networks,
+}
 
 // Whoever registers a name under a shared suffix shares an owner with no host outside that name.
 pub proof fn neighbors_are_strangers(
@@ -237,7 +239,7 @@ pub proof fn no_warning_means_one_owner(
   }
 
   pattern = patterns.entries[at].pattern
-  if is_narrow(pattern, list, patterns.covers_www)
+  if needs_no_warning(pattern, list, patterns.covers_www)
       and pattern.hosts is :names(rule)
       and rule.kind != :exact {
     unshared_domain_has_one_owner(rule.domain, list, a)
@@ -274,7 +276,7 @@ pub proof fn no_warning_means_local(
   }
 
   pattern = patterns.entries[at].pattern
-  if is_narrow(pattern, list, patterns.covers_www) and pattern.hosts is :network(network) {
+  if needs_no_warning(pattern, list, patterns.covers_www) and pattern.hosts is :network(network) {
     if local_networks.first_where(local => local.contains_net(network)) is some(local) {
       // Both addresses are in the local network that has the pattern's.
       wider_network_has_address(local, network, a)

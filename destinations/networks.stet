@@ -33,7 +33,7 @@ pub fn network_around(address: Addr, length: Int) -> Net {
 pub fn unmapped_network(network: Net) -> Net {
   proved require is_network_start(network.first, network.prefix_length)
 
-  claim is_normal(result)
+  claim is_normal_network(result)
   claim every address: Addr {
     net_contains(result, address) == net_contains(network, address)
   }
@@ -43,7 +43,7 @@ pub fn unmapped_network(network: Net) -> Net {
 }
 
 // A network in normal form has no bits set after its prefix, and isn't IPv4 in its IPv6 form.
-pub spec fn is_normal(network: Net) -> Bool {
+pub spec fn is_normal_network(network: Net) -> Bool {
   is_network_start(network.first, network.prefix_length)
     and network.first.unmapped() == network.first
 }

@@ -97,7 +97,7 @@ pub spec fn clashes(a: PortRange?, b: PortRange?) -> Bool {
 }
 
 // Whether `outer` allows all that `inner` does, which may include having no port.
-pub spec fn covers(outer: PortRange?, inner: PortRange?) -> Bool {
+pub spec fn allows_all(outer: PortRange?, inner: PortRange?) -> Bool {
   wide = outer else return true
   inner is some(narrow) and is_inside(narrow, wide)
 }

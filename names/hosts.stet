@@ -8,7 +8,7 @@ import ./idna
 // A host name in its normal form: in lower case, with no trailing dot, and with each Unicode label
 // in its "xn--" form.
 pub type Host { pub readonly text: Text }
-  claim is_normal(@text) and not has_numeric_end(@text)
+  claim is_normal_name(@text) and not has_numeric_end(@text)
   claim not is_disguised(@text)
 
 pub Host is Equal
@@ -78,7 +78,7 @@ fn find_problem(name: Str) -> HostError? {
   }
 
   if name[0] == '.' or name[name.size - 1] == '.' or name.contains("..") { return :empty_label }
-  if ends_in_number(name) { return :ip_address }
+  if compute_has_numeric_end(name) { return :ip_address }
   find_disguise(name)
 }
 
@@ -91,7 +91,7 @@ fn is_ipv6(name: Str) -> Bool {
 
 // Resolvers read such a name as an IPv4 address, even 127.1 or 0x7f000001. Addresses are grouped
 // from the left, so as names 10.0.0.1 and 192.168.0.1 would get the same owner.
-fn ends_in_number(name: Str) -> Bool {
+fn compute_has_numeric_end(name: Str) -> Bool {
   claim result == has_numeric_end(name)
 
   last = name.cut_last('.').1 else name
@@ -125,7 +125,7 @@ fn has_extra_hyphen(label: Str) -> Bool {
 }
 
 // One or more labels of lower-case letters, digits, hyphens and underscores, with dots between.
-pub spec fn is_normal(name: [u8]) -> Bool {
+pub spec fn is_normal_name(name: [u8]) -> Bool {
   name.size > 0
     and (every byte in name { byte is 'a'..='z' | '0'..='9' | '-' | '_' | '.' })
     and every i in 0..name.size {
@@ -155,7 +155,7 @@ pub spec fn is_disguised(name: [u8]) -> Bool {
 }
 
 spec fn is_acceptable(name: Str) -> Bool {
-  is_normal(name) and not has_numeric_end(name) and not is_disguised(name)
+  is_normal_name(name) and not has_numeric_end(name) and not is_disguised(name)
 }
 
 spec fn without_final_dot(name: Str) -> Str {

@@ -58,7 +58,7 @@ fn PatternTable.find_hiding(self, pattern: Pattern) -> Size? {
     }
 
     proof parent_skips_nothing(rule.domain, rest)
-    if @names.get(:exception, rest)?.first_covering(pattern.ports) is some(slot) {
+    if @names.get(:exception, rest)?.first_allowing_all(pattern.ports) is some(slot) {
       first = min(first else slot.position, slot.position)
     }
 
@@ -74,7 +74,7 @@ pub spec fn hides(exception: Pattern, wildcard: Pattern) -> Bool {
   outer.kind == :exception
     and inner.kind == :wildcard
     and is_within(inner.domain, outer.domain)
-    and covers(exception.ports, wildcard.ports)
+    and allows_all(exception.ports, wildcard.ports)
 }
 
 pub spec fn PatternTable.is_first_to_hide(self, at: Int, wildcard: Pattern) -> Bool {

@@ -82,7 +82,9 @@ fn compute_spells_addresses(name: Str) -> Bool {
 }
 
 fn parse_network(first: Addr, prefix_length: Str?) -> Net fails PatternProblem {
-  claim if succeeds { is_normal(result) and result.first == first.unmapped() }
+  claim if succeeds {
+    is_normal_network(result) and result.first == first.unmapped()
+  }
 
   length = match prefix_length {
     some(digits) => parse_decimal(digits) else fail :bad_prefix_length

@@ -7,7 +7,7 @@ import ../destinations/addresses { parse_address }
 import ../destinations/brackets { is_bare_ipv6, pattern_needs_brackets }
 import ../destinations/destinations { resembles_address }
 import ../destinations/networks {
-  bit_count, is_normal, is_one_address, network_text, unmapped_network,
+  bit_count, is_normal_network, is_one_address, network_text, unmapped_network,
 }
 import ../destinations/ports {
   Port, PortRange, cut_port, parse_decimal, parse_range, spells_number,
@@ -33,7 +33,7 @@ pub HostPart is Shown {
 
 // A pattern in its normal form. Without `ports`, it matches any port, or none.
 pub type Pattern { pub readonly hosts: HostPart, pub readonly ports: PortRange? }
-  claim if @hosts is :network(network) { is_normal(network) }
+  claim if @hosts is :network(network) { is_normal_network(network) }
 
   // What was meant for addresses is never kept as a name, which would match none of them.
   claim if @hosts is :names(rule) { not spells_addresses(rule.domain) }

@@ -2,7 +2,7 @@
 
 must only panic explicitly
 
-import ../destinations/ports { Port, PortRange, allows, clashes, covers, is_narrower }
+import ../destinations/ports { Port, PortRange, allows, clashes, allows_all, is_narrower }
 
 // A pattern's ports, and its position in the table.
 pub data Slot { ports: PortRange?, position: Size }
@@ -64,11 +64,11 @@ pub fn PortMap.find_clash(self, ports: PortRange?) -> Slot? {
 }
 
 // Finds the first pattern that matches every port that these do. Only a pattern without ports
-// covers another without, since no range matches a destination that has no port.
-pub fn PortMap.first_covering(self, ports: PortRange?) -> Slot? {
-  claim if result is some(chosen) { @holds(chosen) and covers(chosen.ports, ports) }
+// does that for another without, since no range matches a destination that has no port.
+pub fn PortMap.first_allowing_all(self, ports: PortRange?) -> Slot? {
+  claim if result is some(chosen) { @holds(chosen) and allows_all(chosen.ports, ports) }
   claim every slot: Slot {
-    if @holds(slot) and covers(slot.ports, ports) {
+    if @holds(slot) and allows_all(slot.ports, ports) {
       result is some(chosen) and chosen.position <= slot.position
     }
   }

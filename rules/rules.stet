@@ -2,7 +2,7 @@
 
 must only panic explicitly
 
-import ../names/hosts { Host, HostError, is_disguised, is_normal }
+import ../names/hosts { Host, HostError, is_disguised, is_normal_name }
 import ../names/idna { is_dot, trim_final_dot }
 
 // Written as example.com, *.example.com and !example.com.
@@ -11,7 +11,7 @@ pub type Kind = exact | wildcard | exception
 // `domain` is the name after any "*." or "!", in its normal form. A lone "*" is the wildcard of the
 // root, whose name is empty.
 pub type Rule { pub readonly kind: Kind, pub readonly domain: Text }
-  claim is_normal(@domain) or (@kind == :wildcard and @domain == "")
+  claim is_normal_name(@domain) or (@kind == :wildcard and @domain == "")
   claim not is_disguised(@domain)
 
 pub Rule is Equal

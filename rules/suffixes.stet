@@ -250,7 +250,7 @@ pub fn SuffixList.same_owner(self, a: Host, b: Host) -> Bool {
   @registrable(a) is some(name) and @registrable(b) == name
 }
 
-internal fn SuffixList.is_suffix(self, domain: Str) -> Bool {
+internal fn SuffixList.compute_is_shared(self, domain: Str) -> Bool {
   claim result == @is_shared(domain)
 
   if @rules.has(:exact, domain) { return true }
@@ -259,7 +259,7 @@ internal fn SuffixList.is_suffix(self, domain: Str) -> Bool {
   above == "" or @rules.has(:wildcard, above)
 }
 
-internal fn SuffixList.has_exception(self, domain: Str) -> Bool {
+internal fn SuffixList.compute_is_excepted(self, domain: Str) -> Bool {
   claim result == @is_excepted(domain)
 
   @rules.has(:exception, domain)

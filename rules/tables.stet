@@ -5,7 +5,7 @@ must only panic explicitly
 import addr { Addr, Net }
 import ../destinations/destinations { Destination, Target }
 import ../destinations/networks { bit_count }
-import ../destinations/ports { Port, covers }
+import ../destinations/ports { Port, allows_all }
 import ../names/domains { is_within, parent, parent_skips_nothing }
 import ../names/hosts { Host }
 import ./matching { conflicts, has_rule, is_closer, matches }
@@ -15,7 +15,7 @@ import ./patterns { Pattern }
 import ./port_map { PortMap, Slot }
 import ./rules { Kind, RuleMap }
 import ./suffixes { SuffixList }
-import ./warnings { Warning, find_warnings, is_justified, is_narrow }
+import ./warnings { Warning, find_warnings, is_justified, needs_no_warning }
 
 part hidden
 
@@ -265,7 +265,7 @@ fn PatternTable.find_rule(self, kind: Kind, domain: Str, port: Port?) -> Size? {
 pub fn PatternTable.warnings(self, suffixes: SuffixList) -> List<Warning> {
   claim result.map(warning => warning.pattern) == @entries
     .map(entry => entry.pattern)
-    .filter(pattern => not is_narrow(pattern, suffixes, @covers_www))
+    .filter(pattern => not needs_no_warning(pattern, suffixes, @covers_www))
   claim every warning in result { is_justified(warning, suffixes, @covers_www) }
 
   find_warnings(@entries.map(entry => entry.pattern), suffixes, @covers_www)

@@ -47,7 +47,7 @@ pub const local_networks: List<Net> = [
 
 pub fn find_warnings(patterns: [Pattern], list: SuffixList, covers_www: Bool) -> List<Warning> {
   claim result.map(warning => warning.pattern)
-    == patterns.filter(pattern => not is_narrow(pattern, list, covers_www))
+    == patterns.filter(pattern => not needs_no_warning(pattern, list, covers_www))
 
   claim every warning in result { is_justified(warning, list, covers_www) }
 
@@ -93,7 +93,7 @@ fn is_wide(network: Net) -> Bool {
 
 // Returns the domain itself if owners have names under it, or else one inside it that they do.
 fn shared_domain_in(domain: Str, list: SuffixList, shared_inside: Map<Str, Str>) -> Text? {
-  if domain == "" or list.is_suffix(domain) { return domain }
+  if domain == "" or list.compute_is_shared(domain) { return domain }
   try shared_inside.get(domain)
 }
 
@@ -101,8 +101,8 @@ fn shared_domain_in(domain: Str, list: SuffixList, shared_inside: Map<Str, Str>)
 // under.
 fn shared_domain_at_www(site: Str, list: SuffixList) -> Text? {
   www = "www." + site
-  if list.is_suffix(site) or list.has_exception(www) { return site }
-  if list.is_suffix(www) { www } else { none }
+  if list.compute_is_shared(site) or list.compute_is_excepted(www) { return site }
+  if list.compute_is_shared(www) { www } else { none }
 }
 
 // Maps each domain that has any of these names within it to one of them. It only has the domains of
@@ -148,7 +148,7 @@ fn index_by_ancestor(names: [Text], sizes: Set<Int>) -> Map<Str, Str> {
 }
 
 // Whether a pattern needs no warning. Its ports make no difference.
-pub spec fn is_narrow(pattern: Pattern, list: SuffixList, covers_www: Bool) -> Bool {
+pub spec fn needs_no_warning(pattern: Pattern, list: SuffixList, covers_www: Bool) -> Bool {
   match pattern.hosts {
     :names(rule) if rule.kind == :exact => not covers_www or owns_www_name(rule.domain, list)
     :names(rule) => has_nothing_shared(rule.domain, list)

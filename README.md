@@ -244,7 +244,7 @@ Reading a destination or a pattern from text is mostly only tested. So the rules
 
 No index or sum in the package's own code can fail, outside the Punycode encoder. Those in it are checked at run time.
 
-The proofs cover calls that return, and rely on what Stet's own libraries claim, such as how text is split into lines and words, and how addresses are read and printed. The table's proofs are checked with Int as the outcome. proved.stet and destinations/round_trip.stet have the laws that span several calls.
+The proofs cover calls that return, and rely on what Stet's own libraries claim, such as how text is split into lines and words, and how addresses are read and printed. The table's proofs are checked with Int as the outcome. laws/ has the laws that span several calls.
 
 ## What's only tested
 - Converting a Unicode name to ASCII, including its letter case, the characters that are refused, and Punycode. For such a name or rule, the proofs start from what the conversion returned.

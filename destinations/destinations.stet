@@ -4,12 +4,9 @@ must only panic explicitly
 
 import addr { Addr }
 import ../names/hosts { Host, HostError }
-import ../names/idna { trim_final_dot }
 import ./addresses { address_text, parse_address }
 import ./brackets { destination_needs_brackets }
-import ./ports { Port, cut_port, parse_port, spells_number }
-
-part round_trip
+import ./ports { Port, cut_port, parse_port }
 
 pub type Target = name(Host) | address(Addr)
 
@@ -103,7 +100,7 @@ fn parse_url(scheme: Scheme, rest: Str) -> Destination fails DestinationError {
   Destination { ..written, port: scheme.default_port }
 }
 
-fn parse_authority(spelling: Str) -> Destination fails DestinationError {
+pub fn parse_authority(spelling: Str) -> Destination fails DestinationError {
   if destination_needs_brackets(spelling) { fail :port_needs_brackets }
   (front, back) = cut_port(spelling)
   target = parse_target(front)
@@ -111,7 +108,7 @@ fn parse_authority(spelling: Str) -> Destination fails DestinationError {
   Destination { target, port: parse_port(digits) else fail :bad_port }
 }
 
-fn parse_target(spelling: Str) -> Target fails DestinationError {
+pub fn parse_target(spelling: Str) -> Target fails DestinationError {
   if parse_address(spelling)?.unmapped() is some(address) {
     if address is :v4(0) | :v6(0, 0) { fail :unspecified_address }
     return :address(address)

@@ -68,7 +68,8 @@ fn PatternTable.find_hiding(self, pattern: Pattern) -> Size? {
   first
 }
 
-// proved.stet shows that this is so exactly when the exception matches all that the wildcard does.
+// laws/hidden_wildcards.stet shows that this is so exactly when the exception matches all that the
+// wildcard does.
 pub spec fn hides(exception: Pattern, wildcard: Pattern) -> Bool {
   (:names(outer), :names(inner)) = (exception.hosts, wildcard.hosts) else return false
   outer.kind == :exception

@@ -81,7 +81,7 @@ fn compute_spells_addresses(name: Str) -> Bool {
     and name.split('.').count() == 4
 }
 
-fn parse_network(first: Addr, prefix_length: Str?) -> Net fails PatternProblem {
+pub fn parse_network(first: Addr, prefix_length: Str?) -> Net fails PatternProblem {
   claim if succeeds {
     is_normal_network(result) and result.first == first.unmapped()
   }

@@ -4,14 +4,10 @@ must only panic explicitly
 
 import addr { Addr, Net }
 import ../destinations/addresses { parse_address }
-import ../destinations/brackets { is_bare_ipv6, pattern_needs_brackets }
+import ../destinations/brackets { pattern_needs_brackets }
 import ../destinations/destinations { resembles_address }
-import ../destinations/networks {
-  bit_count, is_normal_network, is_one_address, network_text, unmapped_network,
-}
-import ../destinations/ports {
-  Port, PortRange, cut_port, parse_decimal, parse_range, spells_number,
-}
+import ../destinations/networks { bit_count, is_normal_network, network_text, unmapped_network }
+import ../destinations/ports { PortRange, cut_port, parse_decimal, parse_range }
 import ../names/hosts { Host, HostError, normalize_ascii }
 import ../names/idna { trim_final_dot }
 import ./pattern_errors { PatternError, PatternProblem }

@@ -1,6 +1,11 @@
-// Proves that a destination's printed form reads back, and so does an address with a port.
+// A destination's printed form reads back as that destination.
 
-part of destinations
+import addr { Addr }
+import ../destinations/addresses { address_text, parse_address }
+import ../destinations/destinations { Destination, DestinationError, parse_authority, parse_target }
+import ../destinations/ports { cut_port }
+import ../names/hosts { Host }
+import ../names/idna { trim_final_dot }
 
 // Nothing calls this. It makes the two calls so that a claim can be about both.
 pub fn print_and_read_back(destination: Destination) -> Destination fails DestinationError {
@@ -9,22 +14,6 @@ pub fn print_and_read_back(destination: Destination) -> Destination fails Destin
   text = destination.text()
   proof authority_reads_back(destination, destination.target.text(), text)
   Destination.parse(text)
-}
-
-// An address, a colon and a port are read as that address and that port, or are refused.
-pub proof fn destination_keeps_its_port(
-  front: Str,
-  digits: Str,
-  text: Str,
-  address: Addr,
-  port: Port,
-) {
-  require parse_address(front) == address and spells_number(digits, port)
-  require text == front + ":" + digits
-
-  claim if Destination.parse(text) returns destination {
-    destination.target == :address(address.unmapped()) and destination.port == port
-  }
 }
 
 proof fn authority_reads_back(destination: Destination, front: Str, text: Str) {

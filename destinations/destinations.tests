@@ -31,8 +31,9 @@ test "an address of all zeros is refused in every spelling" {
   bare = each("::", "0::0", "0000:0:0:0:0:0:0:0", "::0.0.0.0", "::FFFF:0:0", "::ffff:0.0.0.0")
   expect Destination.parse(bare) fails :unspecified_address
 
-  host = each("0.0.0.0", "0.0.0.0.", "0.0.0.0。", "[{bare}]")
-  expect Destination.parse(each(host, "{host}:80", "wss://{host}/")) fails :unspecified_address
+  host = each("0.0.0.0", "0.0.0.0.", "0.0.0.0。", "[{bare}]", "[0:0:0:0:0:0:0:0]")
+  spelling = each(host, "{host}:80", "wss://{host}/", "https://{host}/", "http://{host}:8080/")
+  expect Destination.parse(spelling) fails :unspecified_address
 }
 
 test "the addresses that are nearly all zeros are accepted" {

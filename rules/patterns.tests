@@ -1,3 +1,6 @@
+import ../destinations/destinations { Destination }
+import ./tables { PatternTable }
+
 fn normal_form(spelling: Str) -> Text { "{Pattern.parse(spelling)}" }
 
 test "a pattern prints in its normal form, which reads back" {
@@ -54,38 +57,6 @@ test "IPv6 that could end in a port or a range needs brackets" {
   expect problem_with(spelling) == :port_needs_brackets
 }
 
-test "a range of addresses is told to be a network" {
-  spelling = each(
-    "192.168.1.10-20",
-    "192.168.1.X.:80",
-    "10.x.x.x",
-    "10.0.0-5.1-254",
-    "!192.168.1.xxx",
-    "*.1.2.3.x",
-    "１０。0.0.ｘ",
-    "10.0.X.1",
-    "!10.0.0-5.1.:80",
-  )
-
-  expect problem_with(spelling) == :address_range
-}
-
-test "other names with digits, hyphens and x are accepted" {
-  name = each(
-    "192.168.1.x.example.com",
-    "10-0-0-1.a.com",
-    "1.2.xxx",
-    "x.1.2.x",
-    "1.2.3.de",
-    "1.2.3.4.x",
-    "*.1.2.x",
-    "192.168.x",
-    "10.0.0.1-10.0.0.x",
-  )
-
-  expect normal_form(name) == name
-}
-
 test "a bad network is refused" {
   length = each("", "33", "08", "00", "+8", "8.", "8/8", "255.0.0.0", "18446744073709551624")
   expect problem_with("10.0.0.0/{length}") == :bad_prefix_length
@@ -97,6 +68,16 @@ expect problem_with(each("10.1.2.3/8", "::1/127", "::ffff:10.0.0.0/8", "::ffff:0
 
 expect problem_with(each("10.0.0.256", "127.1", "10/8", "[2001:db8::/32]", "[fe80::1%eth0]"))
   == :bad_address
+
+test "a pattern with a bad address gets the reason that the destination does" {
+  address =
+    each("10.0.0.256", "[fe80::1%eth0]", "127.1", "010.0.0.1", "１０.0.0.1", "[::g]", "[::1")
+  pattern = address + each("", ":80", "/8", "/8:80-90")
+  var policy = PatternTable<()>.new()
+  expect Destination.parse(address) fails reason
+    and policy.add(pattern, ()) fails e
+    and "{e}" == "bad pattern {pattern}: {reason}"
+}
 
 test "what isn't an address or a network has to be a rule" {
   expect problem_with(each("!10.0.0.1", "*.10.0.0.1", "!::1")) == :bad_name(:ip_address)

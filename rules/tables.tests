@@ -69,6 +69,7 @@ test "an exact pattern beats the exception for its name, and wildcards get what'
 
 expect winner("", "example.com") is none
 expect winner("*.bücher.de", "www.xn--bcher-kva.de") == "*.bücher.de"
+expect pattern_for("* !пример.рф", "xn--e1afmkfd.xn--p1ai") == "!xn--e1afmkfd.xn--p1ai"
 
 test "a name with ß or σ needs a pattern apart from the one with ss or ς" {
   patterns = "* !strasse.de !οδος.gr"
@@ -175,6 +176,12 @@ test "a pattern may hold an address of all zeros" {
   patterns = "0.0.0.0/0 ::/0 0.0.0.0 ::"
   expect pattern_for(patterns, "0.0.0.1:80") == "0.0.0.0/0"
   expect pattern_for(patterns, "[::1]:80") == "[::]/0"
+}
+
+test "IPv6 in brackets keeps its port, in a pattern and in a destination" {
+  patterns = "* 127.0.0.0/8 ::1 [2001:db8::1]:443"
+  expect pattern_for(patterns, "[::1]:80") == "[::1]"
+  expect pattern_for(patterns, "[2001:db8::1]:443") == "[2001:db8::1]:443"
 }
 
 test "a network is a duplicate in any spelling" {

@@ -32,15 +32,10 @@ test "a pattern prints in its normal form, which reads back" {
   expect Pattern.parse(expected) == Pattern.parse(spelling)
 }
 
-fn problem_with(spelling: Str) -> PatternProblem? {
-  _ = Pattern.parse(spelling) catch e { return e.problem }
-  none
-}
-
 test "a bad range of ports is refused" {
   range = each("", "0", "0-80", "080", "80-090", "80-65536", "80-", "-80", "1-2-3", "80,81", "*")
-  expect problem_with("a.com:{range}") == :bad_port
-  expect problem_with("a.com:90-80") == :backward_range
+  expect Pattern.parse("a.com:{range}") fails e and e.problem == :bad_port
+  expect Pattern.parse("a.com:90-80") fails e and e.problem == :backward_range
 }
 
 test "IPv6 that could end in a port or a range needs brackets" {
@@ -54,20 +49,21 @@ test "IPv6 that could end in a port or a range needs brackets" {
     "::/0:80-90",
   )
 
-  expect problem_with(spelling) == :port_needs_brackets
+  expect Pattern.parse(spelling) fails e and e.problem == :port_needs_brackets
 }
 
 test "a bad network is refused" {
   length = each("", "33", "08", "00", "+8", "8.", "8/8", "255.0.0.0", "18446744073709551624")
-  expect problem_with("10.0.0.0/{length}") == :bad_prefix_length
-  expect problem_with("::/129") == :bad_prefix_length
+  expect Pattern.parse("10.0.0.0/{length}") fails e and e.problem == :bad_prefix_length
+  expect Pattern.parse("::/129") fails e and e.problem == :bad_prefix_length
 }
 
-expect problem_with(each("10.1.2.3/8", "::1/127", "::ffff:10.0.0.0/8", "::ffff:0:0/95"))
-  == :bits_after_prefix
+expect Pattern.parse(each("10.1.2.3/8", "::1/127", "::ffff:10.0.0.0/8", "::ffff:0:0/95")) fails e
+  and e.problem == :bits_after_prefix
 
-expect problem_with(each("10.0.0.256", "127.1", "10/8", "[2001:db8::/32]", "[fe80::1%eth0]"))
-  == :bad_address
+expect Pattern.parse(
+  each("10.0.0.256", "127.1", "10/8", "[2001:db8::/32]", "[fe80::1%eth0]")
+) fails e and e.problem == :bad_address
 
 test "a pattern with a bad address gets the reason that the destination does" {
   address =
@@ -80,10 +76,12 @@ test "a pattern with a bad address gets the reason that the destination does" {
 }
 
 test "what isn't an address or a network has to be a rule" {
-  expect problem_with(each("!10.0.0.1", "*.10.0.0.1", "!::1")) == :bad_name(:ip_address)
-  expect problem_with(each("!10.0.0.0/8", "a.com/8")) == :bad_name(:bad_character('/'))
-  expect problem_with("[10.0.0.1]") == :bad_name(:bad_character('['))
-  expect problem_with("https://a.com") == :url
+  expect Pattern.parse(each("!10.0.0.1", "*.10.0.0.1", "!::1")) fails e
+    and e.problem == :bad_name(:ip_address)
+  expect Pattern.parse(each("!10.0.0.0/8", "a.com/8")) fails e
+    and e.problem == :bad_name(:bad_character('/'))
+  expect Pattern.parse("[10.0.0.1]") fails e and e.problem == :bad_name(:bad_character('['))
+  expect Pattern.parse("https://a.com") fails e and e.problem == :url
 }
 
 test "a pattern that could be told several things gets one reason" {
@@ -106,18 +104,19 @@ test "a pattern that could be told several things gets one reason" {
   expect Pattern.parse(spelling) fails e and e.problem == problem
 }
 
-fn message_for(spelling: Str) -> Text {
-  normal_form(spelling) catch e { "{e}" }
-}
+test "each refusal has a message" {
+  (spelling, reason) = each(
+    ("ws://a", "a pattern can't be a URL"),
+    ("a:0", "a port is a number from 1 to 65535, without leading zeros"),
+    ("a:2-1", "the range of ports goes backward"),
+    ("::/00", "a prefix length is a number up to 32, or 128 for IPv6, without leading zeros"),
+    (
+      "::1:80",
+      "IPv6 that could end in a port needs brackets, as in [::1]:80, [::1:80] or [fc00::]/7:80",
+    ),
+    ("::1/8", "the address has bits set after the prefix"),
+    ("10.x.x.x", "for a range of addresses, write a network, such as 192.168.1.0/24"),
+  )
 
-test message_for {
-  "ws://a" => "bad pattern ws://a: a pattern can't be a URL"
-  "a:0"    => "bad pattern a:0: a port is a number from 1 to 65535, without leading zeros"
-  "a:2-1"  => "bad pattern a:2-1: the range of ports goes backward"
-  "::/00"  => "bad pattern ::/00: a prefix length is a number up to 32, or 128 for IPv6, without leading zeros"
-  "::1:80" => "bad pattern ::1:80: IPv6 that could end in a port needs brackets, as in [::1]:80, [::1:80] or [fc00::]/7:80"
-  "::1/8"  => "bad pattern ::1/8: the address has bits set after the prefix"
+  expect Pattern.parse(spelling) fails e and "{e}" == "bad pattern {spelling}: {reason}"
 }
-
-expect message_for("10.x.x.x")
-  == "bad pattern 10.x.x.x: for a range of addresses, write a network, such as 192.168.1.0/24"

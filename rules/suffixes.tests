@@ -107,13 +107,9 @@ test "a bad line fails the list, and is named" {
   )
 
   end = each("\n", "\r\n", "\r")
-  _ = SuffixList.parse("com{end}{end}{line}{end}net") catch ListError(e) {
-    expect e == ListError { line_number: 3, line, problem }
-    expect "{e}".starts_with("line 3 of the suffix list: ")
-    return
-  }
-
-  expect false
+  expect SuffixList.parse("com{end}{end}{line}{end}net") fails ListError(e)
+    and e == ListError { line_number: 3, line, problem }
+    and "{e}".starts_with("line 3 of the suffix list: ")
 }
 
 expect SuffixList.parse("com\nxn--example-.com") fails ListError {

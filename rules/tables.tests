@@ -106,12 +106,7 @@ test "a refusal names the pattern as it was written" {
   )
 
   var patterns = table_of("a.com a.com.:80-90")
-  _ = patterns.add(pattern, "again") catch e {
-    expect "{e}" == message
-    return
-  }
-
-  expect false
+  expect patterns.add(pattern, "again") fails e and "{e}" == message
 }
 
 test "of the patterns whose ports match, the host part decides first" {

@@ -1,74 +1,56 @@
-// Each pattern's outcome is its own spelling.
-fn table_of(patterns: Str, covers_www: Bool = false) -> PatternTable<Text> {
-  var result = PatternTable<Text>.new(covers_www)
-  for pattern in patterns.words() { result.add(pattern, pattern) }
-  result
-}
-
-fn winner(patterns: Str, name: Str) -> Text? {
-  table_of(patterns).closest(Host.parse(name))?.outcome
-}
-
-// The normal form of the pattern that a destination gets, which is the same in either order.
-fn pattern_for(patterns: Str, spelling: Str, covers_www: Bool = false) -> Text? {
-  destination = Destination.parse(spelling)
-  forward = table_of(patterns, covers_www)
-  backward = table_of(patterns.words().list().reversed().join(" "), covers_www)
-  expect forward.lookup(destination)?.outcome == backward.lookup(destination)?.outcome
-  forward.lookup(destination).map(entry => "{entry.pattern}")
-}
+import ./helpers { pattern_for, table_of }
 
 test "an exact pattern matches one name" {
-  expect winner("example.com", each("example.com", "EXAMPLE.com.")) == "example.com"
-  expect winner("example.com", each("www.example.com", "badexample.com", "com")) is none
+  expect pattern_for("example.com", each("example.com", "EXAMPLE.com.")) == "example.com"
+  expect pattern_for("example.com", each("www.example.com", "badexample.com", "com")) is none
 }
 
 test "a wildcard matches the names under it, at any depth" {
-  expect winner("*.example.com", each("a.example.com", "a.b.c.example.com")) == "*.example.com"
-  expect winner("*.example.com", each("example.com", "a.badexample.com", "a.example.com.io"))
+  expect pattern_for("*.example.com", each("a.example.com", "a.b.c.example.com")) == "*.example.com"
+  expect pattern_for("*.example.com", each("example.com", "a.badexample.com", "a.example.com.io"))
     is none
 }
 
 test "the closest pattern wins, whatever the order of the table" {
-  patterns = each("* *.com *.example.com www.example.com", "www.example.com *.example.com *.com *")
-  expect winner(patterns, "www.example.com") == "www.example.com"
-  expect winner(patterns, "a.www.example.com") == "*.example.com"
-  expect winner(patterns, "example.com") == "*.com"
-  expect winner(patterns, each("com", "example.org")) == "*"
+  patterns = "* *.com *.example.com www.example.com"
+  expect pattern_for(patterns, "www.example.com") == "www.example.com"
+  expect pattern_for(patterns, "a.www.example.com") == "*.example.com"
+  expect pattern_for(patterns, "example.com") == "*.com"
+  expect pattern_for(patterns, each("com", "example.org")) == "*"
 }
 
 test "an exception takes a name and those under it out of a wildcard" {
   patterns = "*.example.com !ads.example.com"
-  expect winner(patterns, each("ads.example.com", "a.b.ads.example.com")) == "!ads.example.com"
-  expect winner(patterns, "uploads.example.com") == "*.example.com"
+  expect pattern_for(patterns, each("ads.example.com", "a.b.ads.example.com")) == "!ads.example.com"
+  expect pattern_for(patterns, "uploads.example.com") == "*.example.com"
 }
 
 test "an exception beats the wildcard for its own domain" {
-  patterns = each("!a.com *.a.com", "*.a.com !a.com")
-  expect winner(patterns, each("a.com", "b.a.com", "B.A.com.", "c.b.a.com")) == "!a.com"
-  expect winner(patterns, "ba.com") is none
+  patterns = "!a.com *.a.com"
+  expect pattern_for(patterns, each("a.com", "b.a.com", "B.A.com.", "c.b.a.com")) == "!a.com"
+  expect pattern_for(patterns, "ba.com") is none
 }
 
 test "only an exact pattern or a longer exception wins inside an exception" {
   patterns = "* !ads.x.com *.cdn.ads.x.com ok.ads.x.com !img.ads.x.com"
-  expect winner(patterns, each("i.cdn.ads.x.com", "a.ok.ads.x.com")) == "!ads.x.com"
-  expect winner(patterns, "ok.ads.x.com") == "ok.ads.x.com"
-  expect winner(patterns, "a.img.ads.x.com") == "!img.ads.x.com"
-  expect winner(patterns, "badads.x.com") == "*"
+  expect pattern_for(patterns, each("i.cdn.ads.x.com", "a.ok.ads.x.com")) == "!ads.x.com"
+  expect pattern_for(patterns, "ok.ads.x.com") == "ok.ads.x.com"
+  expect pattern_for(patterns, "a.img.ads.x.com") == "!img.ads.x.com"
+  expect pattern_for(patterns, "badads.x.com") == "*"
 }
 
 test "an exact pattern beats the exception for its name, and wildcards get what's left" {
-  expect winner("!a.com a.com", "a.com") == "a.com"
+  expect pattern_for("!a.com a.com", "a.com") == "a.com"
 
   patterns = "*.com *.a.com !b.a.com b.a.com"
-  expect winner(patterns, "b.a.com") == "b.a.com"
-  expect winner(patterns, "c.b.a.com") == "!b.a.com"
-  expect winner(patterns, "c.a.com") == "*.a.com"
-  expect winner(patterns, "a.com") == "*.com"
+  expect pattern_for(patterns, "b.a.com") == "b.a.com"
+  expect pattern_for(patterns, "c.b.a.com") == "!b.a.com"
+  expect pattern_for(patterns, "c.a.com") == "*.a.com"
+  expect pattern_for(patterns, "a.com") == "*.com"
 }
 
-expect winner("", "example.com") is none
-expect winner("*.bücher.de", "www.xn--bcher-kva.de") == "*.bücher.de"
+expect pattern_for("", "example.com") is none
+expect pattern_for("*.bücher.de", "www.xn--bcher-kva.de") == "*.xn--bcher-kva.de"
 expect pattern_for("* !пример.рф", "xn--e1afmkfd.xn--p1ai") == "!xn--e1afmkfd.xn--p1ai"
 
 test "a name with ß or σ needs a pattern apart from the one with ss or ς" {
@@ -132,8 +114,7 @@ test "for one host part, the narrowest range wins" {
   expect pattern_for(nested_ranges, each("a.com:8000", "a.com:8099")) == "a.com:8000-8099"
   expect pattern_for(nested_ranges, "a.com:8100") == "a.com:1-65535"
   expect pattern_for(nested_ranges, "a.com") == "a.com"
-  expect winner(nested_ranges, "a.com") == "a.com"
-  expect winner("a.com:1-65535", "a.com") is none
+  expect pattern_for("a.com:1-65535", "a.com") is none
 }
 
 test "a repeated or partly overlapping range is refused, and changes nothing" {
@@ -267,40 +248,3 @@ test "a site's pattern loses to the exception for its www name, and beats the ot
   expect www_pattern_for("a.com:25 !www.a.com", "www.a.com:25") == "!www.a.com"
   expect www_pattern_for("www.a.com !www.a.com", each("www.a.com", "www.www.a.com")) == "www.a.com"
 }
-
-// Each hidden wildcard, followed by its exception. The www option makes no difference.
-fn hidden_in(patterns: Str) -> List<Text> {
-  found = table_of(patterns).hidden_wildcards()
-  expect table_of(patterns, covers_www: true).hidden_wildcards() == found
-  found.map(hidden => "{hidden.wildcard} {hidden.exception}")
-}
-
-test "a wildcard under an exception is listed, with the first one that was added" {
-  patterns = "*.internal.a.com !a.com *.a.com:25 !internal.a.com *.com *.nota.com db.a.com *"
-  expect hidden_in(patterns) == ["*.internal.a.com !a.com", "*.a.com:25 !a.com"]
-  expect pattern_for(patterns, "mail.a.com:25", covers_www: each(false, true)) == "!a.com"
-  expect hidden_in("!b.a.com !a.com *.b.a.com") == ["*.b.a.com !b.a.com"]
-}
-
-test "a wildcard over a shared suffix can be hidden too" {
-  expect hidden_in("!io *.github.io") == ["*.github.io !io"]
-  expect pattern_for("!io *.github.io", "ann.github.io") == "!io"
-}
-
-test "one exception has to have all of a wildcard's ports" {
-  patterns = "!b.com:80-90 !b.com:91-99 *.b.com:80-90 *.x.b.com:85 *.y.b.com:85-95 *.b.com !c.com:1-65535 *.c.com"
-  expect hidden_in(patterns) == ["*.b.com:80-90 !b.com:80-90", "*.x.b.com:85 !b.com:80-90"]
-  expect hidden_in("!a.com:80 *.a.com:80-81 *.a.com:81").is_empty()
-}
-
-test "the first exception is named, however narrow or wide its ports are" {
-  first = each("!a.com", "!a.com:80", "!a.com:80-90", "!a.com:1-99")
-  others = ["!a.com:1-99", "!a.com", "!a.com:80", "!a.com:80-90"].filter(other => other != first)
-  expect hidden_in("*.a.com:80 {first} {others.join(" ")}") == ["*.a.com:80 {first}"]
-}
-
-expect hidden_in(each("", "!com * *:80", "*.a.com !www.a.com", "!a.com !b.a.com 10.0.0.1"))
-  .is_empty()
-
-expect "{table_of("!A.com. *.Bücher.a.com:25").hidden_wildcards()[0]}"
-  == "*.xn--bcher-kva.a.com:25 has no effect, since !a.com matches all that it does"

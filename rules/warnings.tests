@@ -1,12 +1,10 @@
 import ../names/hosts { Host }
-import ./tables { PatternTable }
+import ./helpers { table_of }
 
 const list = "co.uk\n*.ck\n!www.ck\ns3.cloud.com\n*.compute.host.net\n!city.kobe.jp"
 
 fn warnings_for(patterns: Str, suffixes: Str = list, covers_www: Bool = false) -> List<Text> {
-  var policy = PatternTable<()>.new(covers_www)
-  for pattern in patterns.words() { policy.add(pattern, ()) }
-  policy.warnings(SuffixList.parse(suffixes)).map(warning => "{warning}")
+  table_of(patterns, covers_www).warnings(SuffixList.parse(suffixes)).map(warning => "{warning}")
 }
 
 test "a pattern over a shared suffix gets a warning" {
@@ -50,9 +48,7 @@ test "ports make no difference, and networks get their warnings in the table's o
 
 test "each kind of warning has its own message and shared domain" {
   patterns = "8.8.8.0/24 github.io * a.com *.github.io:443 10.0.0.0/8"
-  var policy = PatternTable<()>.new(covers_www: true)
-  for pattern in patterns.words() { policy.add(pattern, ()) }
-  found = policy.warnings(SuffixList.parse("github.io"))
+  found = table_of(patterns, covers_www: true).warnings(SuffixList.parse("github.io"))
   expect found.map(warning => "{warning}") == [
     "8.8.8.0/24 may span many owners",
     "github.io also matches www.github.io, which may have another owner",
@@ -105,8 +101,7 @@ test "an exact pattern gets a warning if it covers a www name that isn't its own
   expect warnings_for("{site}:443", suffixes, covers_www: true)
     == ["{site}:443 also matches www.{site}, which may have another owner"]
 
-  var policy = PatternTable<()>.new(covers_www: true)
-  policy.add(site, ())
+  policy = table_of(site, covers_www: true)
   expect policy.warnings(SuffixList.parse(suffixes))[0].shared_domain == shared_domain
   expect policy.closest(Host.parse("www.{site}")) is not none
 }

@@ -60,15 +60,8 @@ test "a label can be decoded again, so no two have the same encoding" (chars: Li
   expect decode(encode(label)) == chars
 }
 
-// So refusing such labels loses no Unicode name, and stops every other spelling of an ASCII one.
-test "an encoding ends with a hyphen just if its label is ASCII" (chars: List<Char>) {
-  var label = each("a", "-", "ü")
-  for c in chars { label.push_char(c) }
-  expect encode(label).ends_with("-") == label.is_ascii()
-}
-
 // Generated labels are short, and only reach the lowest levels of the encoder's tree.
-test "so can a long one" {
+test "a long label can be decoded again too" {
   var label = ""
   for n in 0..5000 {
     code = if n % 7 == 0 { 97 + n % 26 } else { 0x80 + n * 7919 % 0xd000 + n % 3 * 0x1_0000 }
@@ -76,4 +69,11 @@ test "so can a long one" {
   }
 
   expect decode(encode(label)) == label.char_list()
+}
+
+// So refusing such labels loses no Unicode name, and stops every other spelling of an ASCII one.
+test "an encoding ends with a hyphen just if its label is ASCII" (chars: List<Char>) {
+  var label = each("a", "-", "ü")
+  for c in chars { label.push_char(c) }
+  expect encode(label).ends_with("-") == label.is_ascii()
 }

@@ -44,24 +44,27 @@ fn hidden_wildcards() {
   }
 }
 
-fn main() {
-  www_names()
-  hidden_wildcards()
-
+// Each site has users who own their names. One pattern in two covers those, and gets a warning.
+fn sites_with_users() -> (SuffixList, PatternTable<Int>) {
   var list_text = "", policy = PatternTable<Int>.new()
   for n in 0..rule_count {
     list_text.add("*.users.site{n}.com\n!www.users.site{n}.com\n")
     policy.add(if n % 2 == 0 { "*.site{n}.com" } else { "*.api.site{n}.com" }, n)
   }
 
-  suffixes = SuffixList.parse(list_text)
+  (SuffixList.parse(list_text), policy)
+}
+
+fn many_rules(suffixes: SuffixList, policy: PatternTable<Int>) {
   check(policy.warnings(suffixes).size == rule_count / 2, "the warnings")
   for n in 0..rule_count {
     user = Host.parse("WWW.Ann.Users.Site{n}.com.")
     check(suffixes.registrable(user) == user.text, "a user's name")
     check(policy.closest(Host.parse("v1.api.site{n}.com"))?.outcome == n, "a pattern")
   }
+}
 
+fn long_names(suffixes: SuffixList, policy: PatternTable<Int>) {
   deep = Host.parse("a.".repeat(2_000_000) + "site0.com")
   check(suffixes.registrable(deep) == "site0.com", "the owner of a name with many labels")
   check(policy.closest(deep)?.outcome == 0, "the pattern for a name with many labels")
@@ -73,4 +76,13 @@ fn main() {
 
   wide = Host.parse("{label}.site0.com")
   check(wide.text.starts_with("xn--") and suffixes.same_owner(wide, deep), "a long Unicode label")
+}
+
+fn main() {
+  www_names()
+  hidden_wildcards()
+
+  (suffixes, policy) = sites_with_users()
+  many_rules(suffixes, policy)
+  long_names(suffixes, policy)
 }

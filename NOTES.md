@@ -23,20 +23,17 @@ None.
 13. **Hidden wildcards.** A wildcard is listed as hidden exactly when a single exception matches every destination that it does, port included. One that's listed never wins a lookup.
 
 ## Other rules
-- A label may hold underscores, and may begin or end with a hyphen, apart from rule 3. A name that breaks that rule and has another fault is refused for the other one. One that breaks it in both ways is refused for the hyphen at the end.
-- Names and labels have no length limit, since the spec gives none. A name that's accepted may be too long for DNS.
+- A label may hold underscores, and may end with a hyphen unless rule 3 forbids it.
+- A name that breaks rule 3 and has another fault is refused for the other one. One that breaks it in both ways is refused for the hyphen at the end.
 - Whitespace around a name isn't trimmed, and two trailing dots are refused.
 - Unicode names are folded as in browsers, but invisible characters are refused, even the joiners that some Persian and Sinhala names have. The `xn--` form of such a name is accepted.
 - A character that hides a dot, such as `⒈` or `︒`, is refused. The `*.` or `!` in front of a rule has to be ASCII.
-- `ß`, `ς` and `ı` are letters of their own, as in browsers, so `faß.de` and `fass.de` are different hosts. Writing them as the capitals `SS`, `Σ` and `I` gives another name, which rule 2 doesn't cover.
+- `ı` is a letter of its own, as `ß` and `ς` are. Writing them as the capitals `I`, `SS` and `Σ` gives another name, which rule 2 doesn't cover.
 - Names that only look alike are different hosts.
 - In a suffix list, an exact rule beats an exception for the same name, since its suffix is longer. An exception with no wildcard above it still makes its parent the suffix.
-- `*.kobe.jp` doesn't make `kobe.jp` a suffix. A list that wants that adds the line `kobe.jp`.
 - A line of a suffix list ends with LF, CR LF or a lone CR. A comment with any other line break in it (VT, FF, U+0085, U+2028 or U+2029) is refused, since it could hide rules.
 - A star can only be a rule's whole first label. A suffix list refuses a line with two rules, and an exception for a top-level name, but accepts a rule that's repeated.
-- The pattern `*.` is `*`, so it matches every destination, and gets its warning.
 - A pattern gets its warning even if closer patterns cover all but one of its owners.
-- An exact pattern gets a warning only in a table that covers www names, and then exactly when its name and its www name don't share an owner, as with `github.io` or `localhost`. Rule 12 needs that. The pattern still matches both.
 - If a pattern covers several shared domains, its warning names one of them, and which one can depend on the order of the suffix list.
 - The trailing dot goes before a port or a prefix length, as in `a.com.:25` and `10.0.0.0./8`. After an IPv4 address it may be any of the four dots that can end a name. An IPv6 address can't have one, even if it ends in dotted form.
 - An IPv6 network's brackets go around the address alone, so `[2001:db8::/32]` is refused.

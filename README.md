@@ -1,7 +1,17 @@
 # hostrules
-A Stet package that matches host names from the right, by whole labels. It finds where a shared suffix ends and one owner's name begins, says whether two names share an owner, picks the closest pattern from a table, and warns about patterns that span many owners. A table decides on whole destinations too: URLs, ports, IP addresses and networks. It reads no files and uses no network.
+hostrules is a Stet package for programs that allow, deny or group traffic by host name, such as proxies and crawlers. A plain suffix test takes `badexample.com` for part of `example.com`, and takes `ann.github.io` and `bob.github.io` for one site. This package matches names from the right by whole labels, which are the pieces between dots, and it knows where one owner's name begins. It reads no files and uses no network.
 
-Add it to a program with `stet add DIR local/hostrules`, where DIR is this folder.
+## Getting started
+Add the package to your program with `stet add DIR local/hostrules`, where DIR is this folder. You then give it either or both of two things.
+
+A **pattern table** says what to do with a host. Each pattern has an outcome of your own type, and a host gets the outcome of the closest pattern that matches it.
+- `a.com` matches just that name.
+- `*.a.com` is a wildcard. It matches every name under a.com, but not a.com itself.
+- `!ads.a.com` is an exception. It matches that name and every name under it, and it beats every wildcard. The `!` doesn't mean "deny", since you choose its outcome too.
+
+A **suffix list** names the suffixes under which unrelated owners register names, such as `co.uk` and `github.io`. It finds the name that a host's owner registered, and shows which patterns span many owners.
+
+Save this example as src/tour.stet, and run it with `stet test`.
 
 ```stet
 import local/hostrules { Host, PatternTable, SuffixList }
@@ -9,45 +19,119 @@ import local/hostrules { Host, PatternTable, SuffixList }
 type Action = allow | deny
 
 test "a tour" {
-  suffixes = SuffixList.parse("co.uk\ngithub.io\n*.ck\n!www.ck")
-  host = Host.parse("WWW.Example.co.uk.")
-  expect host.text == "www.example.co.uk"
-  expect suffixes.registrable(host) == "example.co.uk"
-  expect not suffixes.same_owner(Host.parse("ann.github.io"), Host.parse("bob.github.io"))
-
   var policy = PatternTable<Action>.new()
   policy.add("*.example.co.uk", :allow)
   policy.add("!ads.example.co.uk", :deny)
   policy.add("*.github.io", :allow)
+
+  // Letter case and a trailing dot make no difference, and only whole labels match.
+  host = Host.parse("WWW.Example.co.uk.")
+  expect host.text == "www.example.co.uk"
   expect policy.closest(host)?.outcome == :allow
+  expect policy.closest(Host.parse("img.ads.example.co.uk"))?.outcome == :deny
   expect policy.closest(Host.parse("badexample.co.uk")) is none
-  expect "{policy.warnings(suffixes)[0]}" == "*.github.io spans many owners, who have names under github.io"
+
+  // A real program would read the Public Suffix List from a file.
+  suffixes = SuffixList.parse("co.uk\ngithub.io\n*.ck\n!www.ck")
+  expect suffixes.registrable(host) == "example.co.uk"
+  expect not suffixes.same_owner(Host.parse("ann.github.io"), Host.parse("bob.github.io"))
+  expect "{policy.warnings(suffixes)[0]}"
+    == "*.github.io spans many owners, who have names under github.io"
 }
 ```
 
-demo/main.stet is a whole program. Build it with `stet build demo/main.stet -o tmp/demo`, and run `tmp/demo`.
+Once a host has been allowed, connect to `host.text` and not to the spelling that you were given, since other libraries may convert a Unicode name differently. Read [Limits](#limits) before you rely on a denial.
 
+demo/main.stet is a whole program. In this folder, build it with `stet build demo/main.stet -o tmp/demo`, and run `tmp/demo`.
+
+## The calls
 | Call | What it does |
 |-|-|
-| `Host.parse(name)` | Normalizes a name: lower case, no trailing dot, and Unicode labels in their `xn--` form. It fails for anything else, such as a URL, a name with a port or an IP address. |
-| `Destination.parse(text)` | Reads a name or an IP address, with an optional `:port`, or a URL. It gives a `target`, which is `:name(host)` or `:address(address)`, and any `port`. It fails with a `DestinationError`. |
-| `SuffixList.parse(text)` | Reads a suffix list. It fails with a `ListError` at the first bad line, and gives its number. If no line is bad and none has a rule, it fails with `EmptyList`. |
-| `suffixes.suffix(host)` | Returns the shared suffix, such as `co.uk`. |
-| `suffixes.registrable(host)` | Returns the suffix and one more label, or none if the host is itself a suffix. |
-| `suffixes.split(host)` | Returns both of those, and the subdomain in front of them. |
-| `suffixes.same_owner(a, b)` | Says whether two hosts have the same registrable name. It's false if either has none, even for `localhost` and `localhost`. |
-| `PatternTable<Outcome>.new()` | Makes an empty table. With `covers_www: true`, each exact name pattern also matches its www name. |
-| `policy.add(pattern, outcome)` | Adds a pattern, with an outcome of any type. It fails if the pattern is bad, is there already, or has ports that partly overlap another's for the same host part. |
-| `policy.lookup(destination)` | Returns the closest `pattern` that matches and its `outcome`, or none. A pattern has `hosts`, which is `:names(rule)` or `:network(network)`, and any `ports`. |
-| `policy.closest(host)` | Does the same for a plain host, which is a destination with no port. |
-| `policy.warnings(suffixes)` | Lists the patterns that span many owners, in the table's order. Call it once the table is built. |
-| `policy.hidden_wildcards()` | Lists each `wildcard` that a single `exception` keeps from ever winning, in the table's order. Call it once the table is built. |
+| `Host.parse(name)` | It normalizes a name: lower case, no trailing dot, and Unicode labels in their `xn--` form. It fails for anything else, such as a URL, a name with a port or an IP address. |
+| `Destination.parse(text)` | It reads a name or an IP address, with an optional `:port`, or a URL. It gives a `target`, which is `:name(host)` or `:address(address)`, and any `port`. It fails with a `DestinationError`. |
+| `SuffixList.parse(text)` | It reads a suffix list. It fails with a `ListError` at the first bad line, and gives its number. If no line is bad and none has a rule, it fails with `EmptyList`. |
+| `suffixes.suffix(host)` | It returns the shared suffix, such as `co.uk`. |
+| `suffixes.registrable(host)` | It returns the suffix and one more label, or none if the host is itself a suffix. |
+| `suffixes.split(host)` | It returns both of those, and the subdomain in front of them. |
+| `suffixes.same_owner(a, b)` | It says whether two hosts have the same registrable name. It's false if either has none, even for `localhost` and `localhost`. |
+| `PatternTable<Outcome>.new()` | It makes an empty table. With `covers_www: true`, each exact name pattern also matches its www name. |
+| `policy.add(pattern, outcome)` | It adds a pattern, with an outcome of any type. It fails if the pattern is bad, is there already, or has ports that partly overlap another's for the same host part. |
+| `policy.lookup(destination)` | It returns the closest `pattern` that matches and its `outcome`, or none. A pattern has `hosts`, which is `:names(rule)` or `:network(network)`, and any `ports`. |
+| `policy.closest(host)` | It does the same for a plain host, which is a destination with no port. |
+| `policy.warnings(suffixes)` | It lists the patterns that span many owners, in the table's order. Call it once the table is built. |
+| `policy.hidden_wildcards()` | It lists each `wildcard` that a single `exception` keeps from ever winning, in the table's order. Call it once the table is built. |
 
-Once a host has been allowed, connect to `host.text` and not to the spelling that you were given, since other libraries may convert a Unicode name differently.
+## Patterns
+A table decides on whole destinations too, so a pattern may name addresses and ports.
 
-A host, a destination, a suffix rule or a pattern is refused if a label of its normal form begins with `xn--` and ends with a hyphen, as `xn--` itself does. Such a label is a disguise: a program that decodes `xn--example-.com` gets `example.com`. A label that begins with `xn---` and has no later hyphen is refused too, since common decoders read `xn---e1afmkfd` as they do `xn--e1afmkfd`. Those are the only checks on `xn--` labels. The others are taken as they're written, and aren't decoded, so an accepted name may not be a valid international one. Some Unicode names that browsers refuse are accepted too, such as `a⿰b.com`, or one that begins with an accent.
+| Pattern | What it matches |
+|-|-|
+| `a.com` | It matches just a.com, and www.a.com too if the table [covers www names](#covering-www-names). |
+| `*.a.com` | It matches every name under a.com, at any depth, but not a.com. |
+| `!b.a.com` | It matches b.a.com and every name under it. |
+| `*` | It matches every name and every address. So does `*.`, since a trailing dot is ignored. |
+| `10.0.0.1`, `::1` | It matches just that address. |
+| `10.0.0.0/8`, `2001:db8::/32` | It matches every address in that network. |
+| `*:25`, `!a.com:8000-8099`, `[2001:db8::]/32:443` | It matches as its host part does, but only with that port, or one in that inclusive range. |
+
+A pattern without ports matches any port, or none. A network can't have bits set after its prefix. `::ffff:10.0.0.0/104` is `10.0.0.0/8`, but an IPv6 network wider than /96, such as `::/0`, matches no IPv4 address.
+
+Write a range of addresses as a network. `192.168.1.10-20` and `10.x.x.x` are valid names, which would match no address, so a pattern is refused if its name begins with a digit and has exactly four labels, each of just digits, hyphens and `x`. That goes by the normal form, after any `*.` or `!`. Hosts, destinations and suffix lists accept such names.
+
+### Which pattern wins
+The order of the table never changes an outcome. Of the patterns that match, port included, the host part decides first.
+- For a name, an exact pattern for that very name wins. Failing that, the longest exception wins, and failing that, the longest wildcard. The option `covers_www` adds one step, as described below.
+- For an address, the smallest network wins, and `*` comes last.
+- Among patterns with the same host part, the narrowest range wins, and the one without ports comes last. Their ranges may be apart or one inside the other, but `add` refuses any other overlap, and names a pattern that's in the way.
+
+So a wildcard never wins where an exception matches: with `!ads.x.com` in the table, `*.cdn.ads.x.com` has no effect. To open part of that domain again, add a longer exception, such as `!cdn.ads.x.com`, or an exact pattern, with the outcome that you want.
+
+## Suffix lists
+A suffix list has the format of the Public Suffix List, with one rule on each line and comments that begin with `//`. The package doesn't come with a list.
+
+| Rule | What it says |
+|-|-|
+| `a.com` | The name a.com is a shared suffix. |
+| `*.a.com` | Each name that's one label under a.com is a shared suffix. The name a.com isn't, unless another rule says so. |
+| `!b.a.com` | The name b.a.com has one owner, despite the wildcard. |
+| `*` | Each top-level name is a shared suffix, as it is even without this rule. |
+
+An exception beats the wildcards above it, and otherwise the longest suffix wins. The order of the rules never changes a suffix.
+
+A list with an address, a network or a port in it is refused, and so is a list with no rules. If you want only the top-level names to be shared, write the rule `*`.
+
+## Checking a table
+Once a table is built, two calls list the patterns that may not do what was meant. `add` accepts all of these.
+
+### Warnings
+`warnings` lists the patterns that span many owners. Ports make no difference to a warning.
+- A wildcard or an exception gets one if it covers a shared suffix. That includes `*.amazonaws.com` when the list only has `s3.amazonaws.com`.
+- An exact pattern gets one only in a table that covers www names, and then if its two names don't share an owner, as when either is a shared suffix. That includes a name of one label, such as `localhost`. It still matches both.
+- A network of several addresses gets one unless it's local, which means within `10.0.0.0/8`, `127.0.0.0/8`, `169.254.0.0/16`, `172.16.0.0/12`, `192.168.0.0/16`, `fc00::/7` or `fe80::/10`. Its `shared_domain` is none.
+
+### Hidden wildcards
+An exception beats every wildcard, so a wildcard that denies does nothing under an exception that allows. `warnings` doesn't report that, so check `hidden_wildcards` too. It needs no suffix list.
+
+```stet
+import local/hostrules { PatternTable }
+
+type Action = allow | deny
+
+test "a denial that does nothing" {
+  var policy = PatternTable<Action>.new()
+  policy.add("!a.com", :allow)
+  policy.add("*.internal.a.com", :deny)  // "!internal.a.com" would work.
+
+  expect policy.hidden_wildcards().map(hidden => "{hidden}")
+    == ["*.internal.a.com has no effect, since !a.com matches all that it does"]
+}
+```
+
+A wildcard is hidden when a single exception matches every destination that it does, port included. It's listed once, with the first such exception that was added, whatever their outcomes. `!c.com:1-65535` doesn't hide `*.c.com`, which also matches a destination with no port.
 
 ## In a proxy
+A request may name a URL, a port or an IP address, so a proxy reads it as a `Destination`.
+
 ```stet
 import local/hostrules { Destination, PatternTable }
 
@@ -80,21 +164,9 @@ test "a proxy" {
 
 Connect to the destination that was returned, and not to the text of the request. It prints as its normal name or address, and then any `:port`. IPv6 prints as RFC 5952 says, always in brackets. Addresses and networks have the types `addr.Addr` and `addr.Net`.
 
-- A name is read as `Host.parse` reads it.
-- IPv4 is four decimal numbers in ASCII, without leading zeros, so `127.1` is refused. A trailing dot is ignored.
-- IPv6 needs brackets in a URL or before a port. A destination or a pattern is refused if it's an IPv6 address without brackets, a colon and a valid port, so for `::1:80` write `[::1]:80` or `[::1:80]`. Other IPv6, such as `2001:db8::443`, needs none.
-- Zones are refused. `::ffff:10.0.0.1` is `10.0.0.1`.
-- `0.0.0.0` and `::` are refused in every spelling, since connecting to them reaches loopback. A pattern may still hold them, as `0.0.0.0/0` does.
-- A port is 1 to 65535, without leading zeros.
-- A URL begins with `http://` or `ws://` (port 80 by default), or `https://` or `wss://` (443). Its host and port end at the first `/`, `?` or `#`, and can't have `@`, `\`, `%` or whitespace. The rest is ignored.
-
-**Limits**
-- Names are never resolved. Denying `127.0.0.0/8` doesn't deny `localhost`, or any other name that points there. To stop those, resolve the name yourself, and look up the address that you'll connect to as well, as shown below.
-- NAT64 and 6to4 addresses count as IPv6, so `10.0.0.0/8` matches neither `64:ff9b::10.0.0.1` nor `2002:a00:1::`. Give `64:ff9b::/96` and `2002::/16` patterns of their own.
-- `*:25` loses to any closer host part. If `*:25` denies and `*.a.com` allows, `mail.a.com:25` is allowed, until you add `*.a.com:25`.
-- Names, networks and single ports are hashed, but the ranges of one host part are searched in turn. With the most that one can have, about 65,000, a lookup takes about 0.1 ms, and adding them all takes a few seconds. `hidden_wildcards` takes about as long as one lookup for each wildcard.
-
 ### Looking up a resolved address
+An allowed name may point to an address that you deny. So resolve the name yourself, and look up the address that you'll connect to as well.
+
 ```stet
 import addr
 import local/hostrules { Destination, PatternTable }
@@ -149,58 +221,37 @@ test "a site and its www name" {
 - It goes one way, and by one label. `www.a.com` doesn't match `a.com`, and `a.com` doesn't match `www.www.a.com`. Other kinds of pattern aren't affected.
 - For `www.a.com`, of the patterns that match, port included, `www.a.com` comes first, then `!www.a.com`, then `a.com`, and then the other exceptions and the wildcards. So `a.com` beats `!a.com` for both names.
 - A lookup returns the pattern that was added, and the host keeps its `www`. `a.com` and `www.a.com` are different host parts, so both can be added, with any ports.
-- An exact pattern gets a warning if its two names don't share an owner, as when either is a shared suffix. That includes a name of one label, such as `localhost`. It still matches both.
 
-## Hidden wildcards
-An exception beats every wildcard, so a wildcard that denies does nothing under an exception that allows. `add` accepts both, and `warnings` doesn't report them, so check `hidden_wildcards` too. It needs no suffix list.
+## How names and destinations are read
+- A name in a destination, a suffix rule or a pattern is read as `Host.parse` reads it.
+- IPv4 is four decimal numbers in ASCII, without leading zeros, so `127.1` is refused. A trailing dot is ignored.
+- IPv6 needs brackets in a URL or before a port. A destination or a pattern is refused if it's an IPv6 address without brackets, a colon and a valid port, so for `::1:80` write `[::1]:80` or `[::1:80]`. Other IPv6, such as `2001:db8::443`, needs none.
+- Zones are refused. `::ffff:10.0.0.1` is `10.0.0.1`.
+- `0.0.0.0` and `::` are refused in every spelling, since connecting to them reaches loopback. A pattern may still hold them, as `0.0.0.0/0` does.
+- A port is 1 to 65535, without leading zeros.
+- A URL begins with `http://` or `ws://` (port 80 by default), or `https://` or `wss://` (443). Its host and port end at the first `/`, `?` or `#`, and can't have `@`, `\`, `%` or whitespace. The rest is ignored.
 
-```stet
-import local/hostrules { PatternTable }
+A name is refused if a label of its normal form begins with `xn--` and ends with a hyphen, as `xn--` itself does. Such a label is a disguise: a program that decodes `xn--example-.com` gets `example.com`. A label that begins with `xn---` and has no later hyphen is refused too, since common decoders read `xn---e1afmkfd` as they do `xn--e1afmkfd`.
 
-type Action = allow | deny
+## Limits
+**A denial may not cover all that you meant.**
+- Names are never resolved. Denying `127.0.0.0/8` doesn't deny `localhost`, or any other name that points there. To stop those, [look up the resolved address](#looking-up-a-resolved-address) too.
+- A name with `ß` or `ς` is a different host from the one with `ss` or `σ`, so a denial needs both. `!strasse.de` doesn't match `straße.de`. Nor does `!οδος.gr` match `ΟΔΟΣ.gr`, which is read as `οδοσ.gr`.
+- NAT64 and 6to4 addresses count as IPv6, so `10.0.0.0/8` matches neither `64:ff9b::10.0.0.1` nor `2002:a00:1::`. Give `64:ff9b::/96` and `2002::/16` patterns of their own.
+- `*:25` loses to any closer host part. If `*:25` denies and `*.a.com` allows, `mail.a.com:25` is allowed, until you add `*.a.com:25`.
+- Only some notations for a range of addresses are refused. `192.168.x` and `10.0.0.1-10.0.0.x` are taken for names, and deny no address.
+- A wildcard that only several exceptions together cover isn't listed as hidden, although it never wins either. `*.b.com:85-95` is an example, under `!b.com:80-90` and `!b.com:91-99`.
 
-test "a denial that does nothing" {
-  var policy = PatternTable<Action>.new()
-  policy.add("!a.com", :allow)
-  policy.add("*.internal.a.com", :deny)  // "!internal.a.com" would work.
+**A bad download may pass for a suffix list.** Its missing rules make many owners look like one, so check that a download succeeded and is complete.
+- A list that was cut short after some rules can't be told from a short one, and is accepted.
+- An error page of one word, such as `Forbidden`, is accepted as a list of one rule. With it, `a.co.uk` and `b.co.uk` share an owner.
 
-  expect policy.hidden_wildcards().map(hidden => "{hidden}")
-    == ["*.internal.a.com has no effect, since !a.com matches all that it does"]
-}
-```
+**An allowed name may not be safe to pass on.**
+- It may begin with a hyphen, as `-o.a.com` does, which a command would take for an option.
+- It may be too long for DNS, since names and labels have no length limit.
+- It may not be a valid international name. Apart from the two disguises above, `xn--` labels are taken as they're written, and aren't decoded. Some Unicode names that browsers refuse are accepted too, such as `a⿰b.com`, or one that begins with an accent.
 
-- A wildcard is hidden when a single exception matches every destination that it does, port included. It's listed once, with the first such exception that was added, whatever their outcomes.
-- One that only several exceptions together cover isn't listed, although it never wins either. `*.b.com:85-95` is an example, under `!b.com:80-90` and `!b.com:91-99`.
-- `!c.com:1-65535` doesn't hide `*.c.com`, which also matches a destination with no port.
-
-## Rules
-A suffix list has the format of the Public Suffix List, with one rule on each line and comments that begin with `//`. The package doesn't come with a list.
-
-A list with no rules is refused. If you want only the top-level names to be shared, write the rule `*`. A list that was cut short after some rules can't be told from a short one, and is accepted. Its missing rules make many owners look like one, so check that a download is complete.
-
-| Rule | In a suffix list | In a pattern table |
-|-|-|-|
-| `a.com` | a.com is a shared suffix | Matches just a.com, and www.a.com too if the table covers www names |
-| `*.a.com` | Each name that's one label under a.com is a shared suffix | Matches every name under a.com, at any depth, but not a.com |
-| `!b.a.com` | b.a.com has one owner, despite the wildcard | Matches b.a.com and every name under it |
-| `*` | Each top-level name is a shared suffix, even without this rule | Matches every name and every address |
-| `10.0.0.1`, `::1` | Refused | Matches just that address |
-| `10.0.0.0/8`, `2001:db8::/32` | Refused | Matches every address in that network |
-| `*:25`, `!a.com:8000-8099`, `[2001:db8::]/32:443` | Refused | Matches as its host part does, but only with that port, or one in that inclusive range |
-
-In a suffix list, an exception beats the wildcards above it, and otherwise the longest suffix wins.
-
-A pattern without ports matches any port, or none. A network can't have bits set after its prefix. `::ffff:10.0.0.0/104` is `10.0.0.0/8`, but an IPv6 network wider than /96, such as `::/0`, matches no IPv4 address.
-
-Write a range of addresses as a network. `192.168.1.10-20` and `10.x.x.x` are valid names, which would match no address, so a pattern is refused if its name begins with a digit and has exactly four labels, each of just digits, hyphens and `x`. That goes by the normal form, after any `*.` or `!`. Hosts, destinations and suffix lists still accept such names. Other notations aren't caught: `192.168.x` and `10.0.0.1-10.0.0.x` are taken for names, and deny no address.
-
-Of the patterns that match, port included, the host part decides first. For a name, an exact pattern for that very name wins. Failing that, the longest exception wins, and failing that, the longest wildcard. (`covers_www` adds one step, as described above.) So a wildcard never wins where an exception matches: with `!ads.x.com` in the table, `*.cdn.ads.x.com` has no effect. To open part of that domain again, add a longer exception, such as `!cdn.ads.x.com`, or an exact pattern, with the outcome that you want.
-
-For an address, the smallest network wins, and `*` comes last. Among patterns with the same host part, the narrowest range wins, and the one without ports comes last. Their ranges may be apart or one inside the other, but `add` refuses any other overlap, and names a pattern that's in the way.
-
-The order of the rules never changes a suffix or an outcome.
-
-A wildcard or an exception gets a warning if it covers a shared suffix. That includes `*.amazonaws.com` when the list only has `s3.amazonaws.com`. A network of several addresses gets one unless it's local, which means within `10.0.0.0/8`, `127.0.0.0/8`, `169.254.0.0/16`, `172.16.0.0/12`, `192.168.0.0/16`, `fc00::/7` or `fe80::/10`. Its `shared_domain` is none. Ports make no difference to a warning.
+**Many ranges of ports are slow.** Names, networks and single ports are hashed, but the ranges of one host part are searched in turn. With the most that one can have, about 65,000, a lookup takes about 0.1 ms, and adding them all takes a few seconds. `hidden_wildcards` takes about as long as one lookup for each wildcard.
 
 ## What's proved
 Reading a destination or a pattern from text is mostly only tested. So the rules for tables hold for what was read: it's proved that a pattern for port 443 matches no other port, but only tested that `a.com:443` is read as such a pattern.
@@ -231,7 +282,7 @@ Reading a destination or a pattern from text is mostly only tested. So the rules
 - A host inside a name that's registered under a shared suffix never shares an owner with a host outside that name.
 
 **Pattern tables**
-- `lookup` returns the closest pattern that matches, as "Rules" describes, with or without `covers_www`. It returns none only if no pattern matches. The order of the table doesn't change the outcome.
+- `lookup` returns the closest pattern that matches, as "Which pattern wins" describes, with or without `covers_www`. It returns none only if no pattern matches. The order of the table doesn't change the outcome.
 - `closest` gives a host the outcome of that name with no port.
 - No destination gets the outcome of a pattern whose range lacks its port, or whose network lacks its address. No name gets a network's, and no address gets that of a pattern for names other than `*`.
 - A destination that an exception matches, port included, never gets a wildcard's outcome.
@@ -244,13 +295,18 @@ Reading a destination or a pattern from text is mostly only tested. So the rules
 
 No index or sum in the package's own code can fail, outside the Punycode encoder. Those in it are checked at run time.
 
-The proofs cover calls that return, and rely on what Stet's own libraries claim, such as how text is split into lines and words, and how addresses are read and printed. The table's proofs are checked with Int as the outcome. laws/ has the laws that span several calls.
+The proofs cover calls that return, and rely on what Stet's own libraries claim, such as how text is split into lines and words, and how addresses are read and printed. The table's proofs are checked with Int as the outcome. The laws that span several calls are in laws/, and proved.stet says where to look for each rule of NOTES.md.
 
 ## What's only tested
-- Converting a Unicode name to ASCII, including its letter case, the characters that are refused, and Punycode. For such a name or rule, the proofs start from what the conversion returned.
-- Finding a URL's host and port, and which other spellings of a destination are accepted, and as what. A lookup sees only the destination that was read, so spellings that read alike get one outcome.
-- That a pattern gets the ports, address and prefix length that were written, and how it's printed.
-- Which reason is given for a refused name, destination or bad pattern, and the wording of errors and warnings.
-- Speed.
+- The conversion of a Unicode name to ASCII is only tested, including its letter case, the characters that are refused, and Punycode. For such a name or rule, the proofs start from what the conversion returned.
+- So is finding a URL's host and port, and which other spellings of a destination are accepted, and as what. A lookup sees only the destination that was read, so spellings that read alike get one outcome.
+- Only tests show that a pattern gets the ports, address and prefix length that were written, and how it's printed.
+- Only tests show which reason is given for a refused name, destination or bad pattern, and how errors and warnings are worded.
+- Speed is only tested.
 
-tests/model.tests compares suffixes, patterns, warnings and hidden wildcards with a slow model, on generated rules, and tests/destination_model.tests compares tables of ports and networks with another, both with and without `covers_www`. test/uts46.py compares every Unicode character with the table in Python's `idna` package, and is skipped if that's missing or has another version of Unicode. tests/long_names.tests tries each call with rules and hosts of a megabyte, and test/large.stet runs 400,000 rules, 200,000 patterns, 200,000 more that cover www names, 100,000 hidden wildcards, and names of several megabytes. test/large_destinations.stet runs 200,000 each of names, IPv4 networks and IPv6 networks, all with ports.
+These tests go beyond single cases, and `stet test --thorough --scripts` runs them all:
+- tests/model.tests compares suffixes, patterns, warnings and hidden wildcards with a slow model, on generated rules. tests/destination_model.tests compares tables of ports and networks with another. Both run with and without `covers_www`.
+- test/uts46.py compares every Unicode character with the table in Python's `idna` package. It's skipped if that's missing or has another version of Unicode.
+- tests/long_names.tests tries each call with rules and hosts of a megabyte.
+- test/large.stet runs 400,000 rules, 200,000 patterns, 200,000 more that cover www names, 100,000 hidden wildcards, and names of several megabytes. test/large_destinations.stet runs 200,000 each of names, IPv4 networks and IPv6 networks, all with ports.
+- test/readme.py runs the examples on this page as they're shown.

@@ -54,19 +54,16 @@ pub fn Host.parse(spelling: Str) -> Host fails HostError {
       and if succeeds { result.text == idna.to_ascii(name) }
   }
 
-  text = normalize_ascii(spelling) else normalize_unicode(spelling)
+  text = normalize(spelling)
   if find_problem(text) is some(problem) { fail problem }
   Host { text }
 }
 
-// Returns a name's normal form, whether or not it's acceptable, or none if it isn't in ASCII.
-pub fn normalize_ascii(spelling: Str) -> Text? {
+// Returns a name's normal form, whether or not it's acceptable.
+pub fn normalize(spelling: Str) -> Text fails HostError {
   name = idna.trim_final_dot(spelling)
-  if name.is_ascii() { name.lower_ascii() } else { none }
-}
-
-fn normalize_unicode(spelling: Str) -> Text fails HostError {
-  idna.to_ascii(idna.trim_final_dot(spelling)) catch e { fail :bad_character(e.character) }
+  if name.is_ascii() { return name.lower_ascii() }
+  idna.to_ascii(name) catch e { fail :bad_character(e.character) }
 }
 
 fn find_problem(name: Str) -> HostError? {

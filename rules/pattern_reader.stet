@@ -62,9 +62,11 @@ fn reason_for_bad_rule(spelling: Str, error: HostError) -> PatternProblem {
   :bad_name(error)
 }
 
-// No rule ends in a number, so a range such as 10.0.x.1 has to be found in the text.
+// No rule ends in a number, so a range such as 10.0.x.1 has to be found in the text. Like an
+// address, it has to be in ASCII, apart from its trailing dot.
 fn is_range_ending_in_number(spelling: Str) -> Bool {
-  normalize_ascii(cut_mark(spelling).1) is some(name) and is_address_range(name)
+  (_, name) = cut_mark(spelling)
+  trim_final_dot(name).is_ascii() and is_address_range(normalize(name) catch _ { return false })
 }
 
 // Whether a name in normal form stands for several addresses, as 192.168.1.10-20 and 10.x.x.x do.

@@ -8,7 +8,7 @@ import ../destinations/brackets { pattern_needs_brackets }
 import ../destinations/destinations { resembles_address }
 import ../destinations/networks { bit_count, is_normal_network, network_text, unmapped_network }
 import ../destinations/ports { PortRange, cut_port, parse_decimal, parse_range }
-import ../names/hosts { Host, HostError, normalize_ascii }
+import ../names/hosts { Host, HostError, normalize }
 import ../names/idna { trim_final_dot }
 import ./pattern_errors { PatternError, PatternProblem }
 import ./rules { Rule, cut_mark }

@@ -51,6 +51,10 @@ pub proof fn rule_trailing_dot_is_ignored(plain: Str, dot: Str, dotted: Str) {
   claim if Rule.parse(dotted) returns rule { Rule.parse(plain) == rule }
 
   if plain != "*" {
+    // Neither is the lone star, which has no name to read.
+    prove not (plain.starts_with("*") and is_dot(plain[1..]))
+    prove dotted != "*" and not (dotted.starts_with("*") and is_dot(dotted[1..]))
+
     size = mark_size(plain)
     prove mark_size(dotted) == size
     prove dotted[size..] == plain[size..] + dot

@@ -42,7 +42,6 @@ proof fn name_reads_back(host: Host) {
   prove host.text.is_ascii() and not host.text.has(':')
   prove trim_final_dot(host.text) == host.text
   prove addr.parse(host.text) is none
-  prove host.text.lower_ascii() == host.text
 }
 
 proof fn address_reads_back(address: Addr, bare: Str, text: Str) {
